@@ -1,0 +1,168 @@
+// Grows islands in a lake, and keeps a number on each.
+import random { Rng }
+import ./chart { Chart, Mark }
+import ./grid { Cell, Grid }
+import ./rules { Clue, Puzzle }
+
+// The most cells that an island may have.
+pub type Largest = Int where it >= 2
+
+// A finished map that obeys the rules. `numbers` has each spot's number, or 0.
+pub type Lake { chart: Chart, numbers: List<Int>, largest: Largest }
+
+pub fn Lake.grow(grid: Grid, largest: Largest, edit rng: Rng) -> Lake {
+  chart = Chart.filled(grid, :water)
+  var lake = Lake { numbers: List.filled(chart.marks.size, 0), chart, largest }
+  lake.break_pools(edit rng)
+  lake
+}
+
+pub fn Lake.puzzle(self) -> Puzzle {
+  var clues = List<Clue>()
+  for spot, size in @numbers {
+    if size > 0 { clues.push(Clue { cell: @chart.cell_at(spot), size }) }
+  }
+
+  Puzzle { grid: @chart.grid, clues }
+}
+
+// Moves the number of an island near this cell to any of that island's cells.
+pub fn Lake.move_number_near(edit self, cell: Cell, edit rng: Rng) {
+  @write_number(@island_near(@chart.spot_of(cell), edit rng), edit rng)
+}
+
+// Sinks an island near this cell, and grows land again where that leaves pools.
+pub fn Lake.regrow_near(edit self, cell: Cell, edit rng: Rng) {
+  @sink(@island_near(@chart.spot_of(cell), edit rng))
+  @break_pools(edit rng)
+}
+
+fn Lake.break_pools(edit self, edit rng: Rng) {
+  loop {
+    var corners = @chart.spots_marked(:water).filter(spot => @is_pool(spot))
+    if corners.is_empty() { return }
+    rng.shuffle(edit corners)
+    for corner in corners {
+      // If none of a pool's cells can be raised, the islands around it are in the way.
+      if @is_pool(corner) and not @break_pool(corner, edit rng) {
+        @sink(@island_near(corner + rng.below(2) + rng.below(2) * @chart.stride(), edit rng))
+      }
+    }
+  }
+}
+
+fn Lake.is_pool(self, corner: Int) -> Bool {
+  @chart.block(corner).all(spot => @chart.marks[spot] is :water)
+}
+
+// Raises a cell of the pool, or returns false if the rules allow none. A 1 gives too much away, so
+// it's the last resort.
+fn Lake.break_pool(edit self, corner: Int, edit rng: Rng) -> Bool {
+  var spots = @chart.block(corner)
+  rng.shuffle(edit spots)
+  for spot in spots {
+    if @can_raise(spot, []) {
+      if @grow_island(spot, edit rng) > 1 { return true }
+      @sink([spot])
+    }
+  }
+
+  for spot in spots {
+    shore = @chart.neighbors(spot).first_where(next => @chart.marks[next] is :land) else continue
+    island = @island_at(shore)
+    if island.size < @largest and @can_raise(spot, island) {
+      @chart.marks[spot] = :land
+      @write_number(island + [spot], edit rng)
+      return true
+    }
+  }
+
+  spot = spots.first_where(each => @can_raise(each, [])) else return false
+  @chart.marks[spot] = :land
+  @write_number([spot], edit rng)
+  true
+}
+
+// Grows a new island toward a random size, and returns the size that it had room for.
+fn Lake.grow_island(edit self, start: Int, edit rng: Rng) -> Int {
+  goal = rng.between(2, @largest)
+  var island: List<Int> = [start]
+  @chart.marks[start] = :land
+  while island.size < goal {
+    var shore = island.flat_map(spot => @chart.neighbors(spot))
+    rng.shuffle(edit shore)
+    next = shore.first_where(spot => @is_in_pool(spot) and @can_raise(spot, island)) else break
+    @chart.marks[next] = :land
+    island.push(next)
+  }
+
+  @write_number(island, edit rng)
+  island.size
+}
+
+fn Lake.is_in_pool(self, spot: Int) -> Bool {
+  @chart.marks[spot] is :water
+    and @chart.block(spot - @chart.stride() - 1).any(corner => @is_pool(corner))
+}
+
+// Whether a cell of water can join this island, without touching another or parting the water.
+fn Lake.can_raise(self, spot: Int, island: [Int]) -> Bool {
+  @chart.neighbors(spot).all(next => @chart.marks[next] is not :land or island.has(next))
+    and @water_flows_around(spot)
+}
+
+fn Lake.water_flows_around(self, spot: Int) -> Bool {
+  sides = @chart.neighbors(spot).filter(next => @chart.marks[next] is :water)
+  start = sides.first() else return false
+  var seen = List.filled(@chart.marks.size, false), queue: List<Int> = [start], done = 0
+  seen[spot] = true
+  seen[start] = true
+  while not sides.all(side => seen[side]) {
+    if done == queue.size { return false }
+    for next in @chart.neighbors(queue[done]) {
+      if @chart.marks[next] is :water and not seen[next] {
+        seen[next] = true
+        queue.push(next)
+      }
+    }
+
+    done += 1
+  }
+
+  true
+}
+
+fn Lake.write_number(edit self, island: [Int], edit rng: Rng) {
+  for spot in island { @numbers[spot] = 0 }
+  @numbers[island[rng.below(island.size)]] = island.size
+}
+
+fn Lake.sink(edit self, island: [Int]) {
+  for spot in island {
+    @chart.marks[spot] = :water
+    @numbers[spot] = 0
+  }
+}
+
+// Wanders from a spot until it comes to land, so nearer islands are likelier to be chosen.
+fn Lake.island_near(self, start: Int, edit rng: Rng) -> List<Int> {
+  var spot = start
+  loop {
+    next = @chart.neighbors(spot)[rng.below(4)]
+    if @chart.marks[next] is not :outside { spot = next }
+    if @chart.marks[spot] is :land { return @island_at(spot) }
+  }
+}
+
+fn Lake.island_at(self, start: Int) -> List<Int> {
+  var island: List<Int> = [start], done = 0
+  while done < island.size {
+    for next in @chart.neighbors(island[done]) {
+      if @chart.marks[next] is :land { island.push_unique(next) }
+    }
+
+    done += 1
+  }
+
+  island
+}
