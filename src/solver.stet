@@ -1,0 +1,118 @@
+// Settles cells by deduction, from the numbers alone. It never tries a guess.
+import ./chart { Chart }
+import ./grid { Cell }
+import ./rules { Puzzle }
+import ./steps { Reason, Step }
+
+// The solver has finished if no cell is unsettled.
+pub data Attempt { steps: List<Step>, unsettled: List<Cell> }
+
+// Expects a puzzle that has at least one answer.
+pub fn solve(puzzle: Puzzle) -> Attempt {
+  var solver = Solver.new(puzzle), steps = List<Step>()
+  while solver.easiest_deduction() is some((reason, spots)) {
+    for spot in spots {
+      if solver.chart.marks[spot] is not :unknown { continue }  // It was found twice.
+      solver.mark(spot, reason.makes_land)
+      steps.push(Step { cell: solver.chart.cell_at(spot), reason })
+    }
+
+    solver.unknown.retain(spot => solver.chart.marks[spot] is :unknown)
+  }
+
+  Attempt { steps, unsettled: solver.unknown.map(spot => solver.chart.cell_at(spot)) }
+}
+
+// Land that's known to be connected. It's a *stray* until it's joined to a number.
+type Piece { spots: List<Int>, number: Int? }
+
+const no_piece = -1
+
+// A piece that has been merged into another is left in `pieces`, with no spots.
+type Solver { chart: Chart, unknown: List<Int>, pieces: List<Piece>, piece_at: List<Int> }
+
+fn Solver.new(puzzle: Puzzle) -> Solver {
+  var chart = Chart.filled(puzzle.grid, :unknown), pieces = List<Piece>()
+  var piece_at = List.filled(chart.marks.size, no_piece)
+  for clue in puzzle.clues {
+    spot = chart.spot_of(clue.cell)
+    chart.marks[spot] = :land
+    piece_at[spot] = pieces.size
+    pieces.push(Piece { spots: [spot], number: clue.size })
+  }
+
+  Solver { unknown: chart.spots_marked(:unknown), chart, pieces, piece_at }
+}
+
+fn Solver.mark(edit self, spot: Int, is_land: Bool) {
+  @chart.marks[spot] = if is_land { :land } else { :water }
+  if not is_land { return }
+  var merged = Piece { spots: [spot], number: none }
+  for id in @pieces_beside(spot) {
+    if id == no_piece { continue }
+    piece = replace(edit @pieces[id], Piece { spots: [], number: none })
+    merged.spots.extend(piece.spots)
+    merged.number = merged.number else piece.number
+  }
+
+  for each in merged.spots { @piece_at[each] = @pieces.size }
+  @pieces.push(merged)
+}
+
+// Names each piece that touches the spot once, and has `no_piece` for the other sides.
+fn Solver.pieces_beside(self, spot: Int) -> [Int; 4] {
+  var ids = [no_piece; 4]
+  for side, next in @chart.neighbors(spot) {
+    if not ids.has(@piece_at[next]) { ids[side] = @piece_at[next] }
+  }
+
+  ids
+}
+
+// Tries the rules in the order that a person would, and returns all that the first useful one
+// finds.
+fn Solver.easiest_deduction(self) -> (Reason, List<Int>)? {
+  if @unknown.is_empty() { return none }
+  separating = @unknown.filter(spot => @must_separate(spot))
+  if not separating.is_empty() { return (:separation, separating) }
+  pooling = @unknown.filter(spot => @would_pool(spot))
+  if not pooling.is_empty() { return (:pool, pooling) }
+  exits = @pieces.filter_map(piece => @only_exit(piece))
+  if not exits.is_empty() { return (:island_escape, exits) }
+  none
+}
+
+fn Solver.must_separate(self, spot: Int) -> Bool {
+  var size = 1, number: Int? = none
+  for id in @pieces_beside(spot) {
+    if id == no_piece { continue }
+    size += @pieces[id].spots.size
+    if @pieces[id].number is some(found) {
+      if number is not none { return true }
+      number = found
+    }
+  }
+
+  number is some(limit) and size > limit
+}
+
+fn Solver.would_pool(self, spot: Int) -> Bool {
+  @chart.block(spot - @chart.stride() - 1).any(corner => {
+    @chart.block(corner).all(each => each == spot or @chart.marks[each] is :water)
+  })
+}
+
+// Returns the one cell that an unfinished piece can grow into, if it has just one.
+fn Solver.only_exit(self, piece: Piece) -> Int? {
+  if piece.number == piece.spots.size { return none }
+  var exit: Int? = none
+  for spot in piece.spots {
+    for next in @chart.neighbors(spot) {
+      if @chart.marks[next] is not :unknown or exit == next { continue }
+      if exit is not none { return none }
+      exit = next
+    }
+  }
+
+  exit
+}
