@@ -3,6 +3,7 @@ import ./chart { Chart }
 import ./grid { Cell }
 import ./rules { Puzzle }
 import ./steps { Reason, Step }
+import ./straits { straits_of }
 
 // The solver has finished if no cell is unsettled.
 pub data Attempt { steps: List<Step>, unsettled: List<Cell> }
@@ -79,6 +80,13 @@ fn Solver.easiest_deduction(self) -> (Reason, List<Int>)? {
   if not pooling.is_empty() { return (:pool, pooling) }
   exits = @pieces.filter_map(piece => @only_exit(piece))
   if not exits.is_empty() { return (:island_escape, exits) }
+  straits = straits_of(@chart)
+  if not straits.is_empty() { return (:water_escape, straits) }
+  var survey = Survey.of(self)
+  distant = @unknown.filter(spot => survey.reached_by[spot] == no_piece)
+  if not distant.is_empty() { return (:reach, distant) }
+  bridges = survey.bridges(self)
+  if not bridges.is_empty() { return (:island_escape, bridges) }
   none
 }
 
@@ -115,4 +123,87 @@ fn Solver.only_exit(self, piece: Piece) -> Int? {
   }
 
   exit
+}
+
+const several_pieces = -2
+
+// Where each number's island could still grow. `touched_by` has the numbered piece that's beside
+// each spot, and `reached_by` has the one that can stretch to it. `seen` is for `room` to work in.
+type Survey { touched_by: List<Int>, reached_by: List<Int>, seen: List<Bool> }
+
+fn note_piece(edit noted: Int, id: Int) {
+  noted = if noted == no_piece or noted == id { id } else { several_pieces }
+}
+
+fn Survey.of(solver: Solver) -> Survey {
+  nobody = List.filled(solver.chart.marks.size, no_piece)
+  var survey = Survey {
+    touched_by: nobody,
+    reached_by: nobody,
+    seen: List.filled(nobody.size, false),
+  }
+
+  for id, piece in solver.pieces {
+    if piece.number is none { continue }
+    for spot in piece.spots {
+      for next in solver.chart.neighbors(spot) { note_piece(edit survey.touched_by[next], id) }
+    }
+  }
+
+  for id, piece in solver.pieces {
+    if piece.number is none or piece.number == piece.spots.size { continue }
+    for spot in survey.room(solver, id, none) { note_piece(edit survey.reached_by[spot], id) }
+  }
+
+  survey
+}
+
+// Lists a numbered piece's spots, and then those that it could stretch to, nearest first.
+fn Survey.room(edit self, solver: Solver, id: Int, blocked: Int?) -> List<Int> {
+  number = solver.pieces[id].number else panic("a stray has no room of its own")
+  var room = copy solver.pieces[id].spots, done = 0
+  for spot in room { @seen[spot] = true }
+  for _ in solver.pieces[id].spots.size..number {
+    layer_end = room.size
+    while done < layer_end {
+      for next in solver.chart.neighbors(room[done]) {
+        if @seen[next] or blocked == next or solver.chart.marks[next] is :water | :outside {
+          continue
+        }
+
+        if @touched_by[next] != no_piece and @touched_by[next] != id { continue }
+        @seen[next] = true
+        room.push(next)
+      }
+
+      done += 1
+    }
+  }
+
+  for spot in room { @seen[spot] = false }
+  room
+}
+
+// Finds the cells that an island can't do without: either it would have too little room, or it
+// couldn't get to some land that no other island can reach.
+fn Survey.bridges(edit self, solver: Solver) -> List<Int> {
+  var bridges = List<Int>()
+  for id, piece in solver.pieces {
+    number = piece.number else continue
+    if number == piece.spots.size { continue }
+    room = @room(solver, id, none)
+    strays = room[piece.spots.size..].filter(
+      spot => solver.chart.marks[spot] is :land and @reached_by[spot] == id
+    )
+
+    // Blocking a spot can only cut off those that come after it.
+    for at, spot in room {
+      if at >= number and not strays.any(stray => room[at..].has(stray)) { break }
+      if solver.chart.marks[spot] is not :unknown { continue }
+      left = @room(solver, id, spot)
+      if left.size < number or not strays.all(stray => left.has(stray)) { bridges.push(spot) }
+    }
+  }
+
+  bridges
 }

@@ -1,7 +1,7 @@
 import random
 import ./grid { Grid }
 import ./lake { Lake }
-import ./model { all_answers, puzzle_drawn }
+import ./model { all_answers, cells_drawn, puzzle_drawn }
 
 // Draws the solver's marks, as the model's drawings are.
 fn solved(drawing: Str) -> Text {
@@ -28,9 +28,42 @@ test "the last cell of a would-be pool is land" {
   expect reason_at("..1. 1... ...3 .1.. ....", 2, 2) == :pool
 }
 
+test "water takes the only route to the rest of the water" {
+  expect reason_at("2.2 ... ...", 2, 1) == :water_escape
+  expect reason_at("1.. ... ..3", 1, 1) == :water_escape
+}
+
+test "a cell that no island can stretch to is water" {
+  expect reason_at("3.. ... ...", 2, 2) == :reach
+  expect reason_at("3.. ... ...", 1, 1) == :pool
+}
+
+fn bridges_in(drawing: Str) -> List<(Int, Int)> {
+  var solver = Solver.new(puzzle_drawn(drawing))
+  for cell in cells_drawn(drawing, byte => byte is '#' | 'o') {
+    solver.mark(solver.chart.spot_of(cell), drawing.words().list()[cell.row][cell.column] == 'o')
+  }
+
+  var survey = Survey.of(solver)
+  survey.bridges(solver)
+    .map(spot => solver.chart.cell_at(spot))
+    .map(cell => (cell.row, cell.column))
+}
+
+test "an island with two exits takes the cells that it has too little room without" {
+  expect bridges_in(".4.... ###...") == [(0, 2), (0, 3)]
+  expect bridges_in(".2.... ###...") == []
+}
+
+test "an island takes the only route that's short enough to land that nobody else can reach" {
+  expect bridges_in("..... 4.o.. .....") == [(1, 1)]
+  expect bridges_in("..... 5.o.. .....") == []
+  expect bridges_in("..... 3.o.3 .....") == []
+}
+
 test "a puzzle with two answers is left unfinished" {
   expect all_answers(puzzle_drawn("2. ..")).size == 2
-  expect solved("2. ..").starts_with("2. .")
+  expect solved("2. ..") == "2. .#"
 }
 
 type TinySide = Int where 2 <= it <= 4
