@@ -26,15 +26,42 @@ pub fn Lake.puzzle(self) -> Puzzle {
   Puzzle { grid: @chart.grid, clues }
 }
 
-// Moves the number of an island near this cell to any of that island's cells.
-pub fn Lake.move_number_near(edit self, cell: Cell, edit rng: Rng) {
-  @write_number(@island_near(@chart.spot_of(cell), edit rng), edit rng)
+// What can be done to an island.
+pub type Change =
+  | move_number  // Write its number in any of its cells.
+  | stretch      // Add a cell, if it has room for one.
+  | trim         // Sink one of its tips.
+  | regrow       // Sink all of it.
+
+// Changes an island near this cell, and grows land again wherever that leaves a pool.
+pub fn Lake.change(edit self, change: Change, near: Cell, edit rng: Rng) {
+  island = @island_near(@chart.spot_of(near), edit rng)
+  match change {
+    :move_number => @write_number(island, edit rng)
+    :stretch => @stretch(island, edit rng)
+    :trim => @trim(island, edit rng)
+    :regrow => @sink(island)
+  }
+
+  @break_pools(edit rng)
 }
 
-// Sinks an island near this cell, and grows land again where that leaves pools.
-pub fn Lake.regrow_near(edit self, cell: Cell, edit rng: Rng) {
-  @sink(@island_near(@chart.spot_of(cell), edit rng))
-  @break_pools(edit rng)
+fn Lake.stretch(edit self, island: [Int], edit rng: Rng) {
+  if island.size >= @largest { return }
+  shore = @shuffled_shore(island, edit rng)
+  spot = shore.first_where(each => @can_raise(each, island)) else return
+  @chart.marks[spot] = :land
+  @add_to_number(island, 1)
+}
+
+// A tip touches just one cell of land, so its island stays whole, and it has water beside it.
+fn Lake.trim(edit self, island: [Int], edit rng: Rng) {
+  tips = island.filter(spot => {
+    @numbers[spot] == 0 and @chart.neighbors(spot).count(next => island.has(next)) == 1
+  })
+
+  @sink([rng.choice(tips) else return])
+  @add_to_number(island, -1)
 }
 
 fn Lake.break_pools(edit self, edit rng: Rng) {
@@ -89,8 +116,7 @@ fn Lake.grow_island(edit self, start: Int, edit rng: Rng) -> Int {
   var island: List<Int> = [start]
   @chart.marks[start] = :land
   while island.size < goal {
-    var shore = island.flat_map(spot => @chart.neighbors(spot))
-    rng.shuffle(edit shore)
+    shore = @shuffled_shore(island, edit rng)
     next = shore.first_where(spot => @is_in_pool(spot) and @can_raise(spot, island)) else break
     @chart.marks[next] = :land
     island.push(next)
@@ -100,9 +126,15 @@ fn Lake.grow_island(edit self, start: Int, edit rng: Rng) -> Int {
   island.size
 }
 
+fn Lake.shuffled_shore(self, island: [Int], edit rng: Rng) -> List<Int> {
+  var shore = island.flat_map(spot => @chart.neighbors(spot))
+  shore.retain(spot => @chart.marks[spot] is :water)
+  rng.shuffle(edit shore)
+  shore
+}
+
 fn Lake.is_in_pool(self, spot: Int) -> Bool {
-  @chart.marks[spot] is :water
-    and @chart.block(spot - @chart.stride() - 1).any(corner => @is_pool(corner))
+  @chart.block(spot - @chart.stride() - 1).any(corner => @is_pool(corner))
 }
 
 // Whether a cell of water can join this island, without touching another or parting the water.
@@ -135,6 +167,11 @@ fn Lake.water_flows_around(self, spot: Int) -> Bool {
 fn Lake.write_number(edit self, island: [Int], edit rng: Rng) {
   for spot in island { @numbers[spot] = 0 }
   @numbers[island[rng.below(island.size)]] = island.size
+}
+
+fn Lake.add_to_number(edit self, island: [Int], amount: Int) {
+  spot = island.first_where(each => @numbers[each] > 0) else panic("every island has a number")
+  @numbers[spot] += amount
 }
 
 fn Lake.sink(edit self, island: [Int]) {

@@ -3,7 +3,6 @@ import ./model { obeys_rules }
 
 type SmallSide = Int where 2 <= it <= 9
 type SmallLargest = Int where 2 <= it <= 30
-type Change = move_number | regrow
 
 fn Lake.land(self) -> Set<Cell> {
   Set.of(@chart.spots_marked(:land).map(spot => @chart.cell_at(spot)))
@@ -22,13 +21,9 @@ test "a lake obeys the rules when it's grown, and after each change" (
   for change in changes {
     cell = Cell { row: rng.below(height), column: rng.below(width) }
     before = lake.land()
-    match change {
-      :move_number => lake.move_number_near(cell, edit rng)
-      :regrow => lake.regrow_near(cell, edit rng)
-    }
-
+    lake.change(change, cell, edit rng)
     expect obeys_rules(lake.puzzle(), lake.land())
     expect lake.puzzle().clues.all(clue => clue.size <= largest)
-    expect change is :regrow or lake.land() == before
+    expect change is not :move_number or lake.land() == before
   }
 }
