@@ -1,0 +1,48 @@
+// Searches for a puzzle that the solver can finish.
+import random { Rng }
+import ./grid { Cell, Grid }
+import ./lake { Change, Lake, Largest }
+import ./referee { Verified, verify }
+import ./solver { Attempt, solve }
+
+// All that decides which puzzle is made.
+pub data Recipe { grid: Grid, largest: Largest, seed: u64 }
+
+pub fn make(recipe: Recipe) -> Verified {
+  var rng = random.new(recipe.seed)
+  var draft = Draft.of(Lake.grow(recipe.grid, recipe.largest, edit rng))
+  make_solvable(edit draft, edit rng)
+  verify(draft.lake.puzzle(), draft.attempt.steps) else panic("the solver took an unforced step")
+}
+
+// A lake, and how far the solver gets with its numbers.
+type Draft { lake: Lake, attempt: Attempt }
+
+fn Draft.of(take lake: Lake) -> Draft { Draft { attempt: solve(lake.puzzle()), lake } }
+
+// Moving a number is the commonest change, but some maps can't be solved wherever their numbers go.
+const changes = [Change.move_number, :move_number, :stretch, :trim, :regrow]
+
+fn changed(lake: Lake, near: Cell, edit rng: Rng) -> Lake {
+  var next = copy lake
+  next.change(changes[rng.below(changes.size)], near, edit rng)
+  next
+}
+
+// Returns how much worse a change may make things and still be kept. It's usually little, and now
+// and then enough to back out of a dead end.
+fn slack(edit rng: Rng) -> Int {
+  var amount = 0
+  while rng.below(3) > 0 { amount += 1 }
+  amount
+}
+
+// Changes islands where the solver is stuck, until it isn't.
+fn make_solvable(edit draft: Draft, edit rng: Rng) {
+  while rng.choice(draft.attempt.unsettled) is some(stuck) {
+    next = Draft.of(changed(draft.lake, stuck, edit rng))
+    if next.attempt.unsettled.size <= draft.attempt.unsettled.size + slack(edit rng) {
+      draft = next
+    }
+  }
+}
