@@ -8,6 +8,10 @@ import ./solver { Attempt, solve }
 // All that decides which puzzle is made.
 pub data Recipe { grid: Grid, largest: Largest, seed: u64 }
 
+pub fn Recipe.caption(self) -> Text {
+  "{@grid.width} x {@grid.height}, islands up to {@largest}, seed {@seed}"
+}
+
 pub fn make(recipe: Recipe) -> Verified {
   var rng = random.new(recipe.seed)
   var draft = Draft.of(Lake.grow(recipe.grid, recipe.largest, edit rng))

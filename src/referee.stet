@@ -96,7 +96,7 @@ fn room_of(piece: Set<Cell>, size: Int, is_open: fn(Cell) -> Bool) -> Set<Cell> 
 }
 
 fn widened(cells: Set<Cell>, is_open: fn(Cell) -> Bool) -> Set<Cell> {
-  var wider = cells
+  var wider = copy cells
   for cell in cells {
     for next in cell.neighbors() {
       if not wider.has(next) and is_open(next) { wider.add(next) }

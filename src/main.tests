@@ -1,0 +1,32 @@
+// These tests run the real main on a simulated machine.
+import server/scenarios { CommandResult, run_command }
+
+fn with_tool(scene: fn()) { scenarios.run(main, autostart: false, scene) }
+
+test "it prints the puzzle that the options ask for" with scenarios {
+  made = make(Recipe { grid: Grid { width: 6, height: 4 }, largest: 5, seed: 7 })
+  with_tool(() => {
+    expect run_command("--width 6 --height 4 --largest 5 --seed 7")
+      == CommandResult { stdout: "6 x 4, islands up to 5, seed 7\n\n{puzzle_text(made.puzzle)}" }
+  })
+}
+
+test "the seed that it picks is printed, and makes the same puzzle again" with scenarios {
+  with_tool(() => {
+    first = run_command("--width 5 --height 5")
+    seed = first.stdout.lines()[0].words().last() else panic("the caption is missing")
+    expect run_command("--width 5 --height 5 --seed {seed}") == first
+  })
+}
+
+test "an option that's out of range is refused by name" with scenarios {
+  with_tool(() => {
+    for arguments in [
+      "--width 1", "--height 0", "--width 65536", "--largest 1", "--seed -1", "--seed x",
+    ] {
+      result = run_command(arguments)
+      expect result.exit_code == 2 and result.stdout == ""
+      expect result.stderr.contains(arguments.cut(' ').0)
+    }
+  })
+}
