@@ -16,6 +16,7 @@ pub fn make(recipe: Recipe) -> Verified {
   var rng = random.new(recipe.seed)
   var draft = Draft.of(Lake.grow(recipe.grid, recipe.largest, edit rng))
   make_solvable(edit draft, edit rng)
+  polish(edit draft, edit rng)
   verify(draft.lake.puzzle(), draft.attempt.steps) else panic("the solver took an unforced step")
 }
 
@@ -46,6 +47,35 @@ fn make_solvable(edit draft: Draft, edit rng: Rng) {
   while rng.choice(draft.attempt.unsettled) is some(stuck) {
     next = Draft.of(changed(draft.lake, stuck, edit rng))
     if next.attempt.unsettled.size <= draft.attempt.unsettled.size + slack(edit rng) {
+      draft = next
+    }
+  }
+}
+
+const polishes_per_cell = 40
+const insight_appeal = 3
+
+// Small islands are the easiest to make solvable, so without this they'd be nearly all there is.
+table size_appeal(size: Int) -> Int {
+  1    => -12
+  2    => -3
+  3    => 0
+  4    => 1
+  else => 3 * (size - 4)
+}
+
+fn Draft.appeal(self) -> Int {
+  @lake.puzzle().clues.sum(clue => size_appeal(clue.size)) + insight_appeal * @attempt.insights
+}
+
+// Makes a solvable puzzle more interesting, by changes that leave it solvable.
+fn polish(edit draft: Draft, edit rng: Rng) {
+  cells = draft.lake.puzzle().grid.cells()
+  for _ in 0..polishes_per_cell * cells.size {
+    lake = changed(draft.lake, cells[rng.below(cells.size)], edit rng)
+    if lake.puzzle() == draft.lake.puzzle() { continue }
+    next = Draft.of(lake)
+    if next.attempt.unsettled.is_empty() and next.appeal() + slack(edit rng) >= draft.appeal() {
       draft = next
     }
   }

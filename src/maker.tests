@@ -32,3 +32,16 @@ test "the seed decides the puzzle" {
   expect make(recipe).puzzle == make(recipe).puzzle
   expect make(recipe).puzzle != make(Recipe { ..recipe, seed: 2 }).puzzle
 }
+
+test "polishing gives a puzzle large islands, few 1s and some harder deductions" {
+  var large = 0, ones = 0, insights = 0
+  for seed in 0..5 {
+    puzzle =
+      make(Recipe { grid: Grid { width: 10, height: 10 }, largest: 9, seed: u64(seed) }).puzzle
+    large += puzzle.clues.count(clue => clue.size >= 6)
+    ones += puzzle.clues.count(clue => clue.size == 1)
+    insights += solve(puzzle).insights
+  }
+
+  expect large >= 5 and ones <= 10 and insights >= 25
+}

@@ -5,13 +5,15 @@ import ./rules { Puzzle }
 import ./steps { Reason, Step }
 import ./straits { straits_of }
 
-// The solver has finished if no cell is unsettled.
-pub data Attempt { steps: List<Step>, unsettled: List<Cell> }
+// The solver has finished if no cell is unsettled. An *insight* is a time when it could only go on
+// by working out how far the islands can stretch, which is the hardest thing that it does.
+pub data Attempt { steps: List<Step>, unsettled: List<Cell>, insights: Int }
 
 // Expects a puzzle that has at least one answer.
 pub fn solve(puzzle: Puzzle) -> Attempt {
-  var solver = Solver.new(puzzle), steps = List<Step>()
-  while solver.easiest_deduction() is some((reason, spots)) {
+  var solver = Solver.new(puzzle), steps = List<Step>(), insights = 0
+  while solver.easiest_deduction() is some(Deduction { reason, spots, is_insight }) {
+    insights += Int(is_insight)
     for spot in spots {
       if solver.chart.marks[spot] is not :unknown { continue }  // It was found twice.
       solver.mark(spot, reason.makes_land)
@@ -21,8 +23,10 @@ pub fn solve(puzzle: Puzzle) -> Attempt {
     solver.unknown.retain(spot => solver.chart.marks[spot] is :unknown)
   }
 
-  Attempt { steps, unsettled: solver.unknown.map(spot => solver.chart.cell_at(spot)) }
+  Attempt { steps, unsettled: solver.unknown.map(spot => solver.chart.cell_at(spot)), insights }
 }
+
+type Deduction { reason: Reason, spots: List<Int>, is_insight: Bool = false }
 
 // Land that's known to be connected. It's a *stray* until it's joined to a number.
 type Piece { spots: List<Int>, number: Int? }
@@ -72,21 +76,27 @@ fn Solver.pieces_beside(self, spot: Int) -> [Int; 4] {
 
 // Tries the rules in the order that a person would, and returns all that the first useful one
 // finds.
-fn Solver.easiest_deduction(self) -> (Reason, List<Int>)? {
+fn Solver.easiest_deduction(self) -> Deduction? {
   if @unknown.is_empty() { return none }
   separating = @unknown.filter(spot => @must_separate(spot))
-  if not separating.is_empty() { return (:separation, separating) }
+  if not separating.is_empty() { return Deduction { reason: :separation, spots: separating } }
   pooling = @unknown.filter(spot => @would_pool(spot))
-  if not pooling.is_empty() { return (:pool, pooling) }
+  if not pooling.is_empty() { return Deduction { reason: :pool, spots: pooling } }
   exits = @pieces.filter_map(piece => @only_exit(piece))
-  if not exits.is_empty() { return (:island_escape, exits) }
+  if not exits.is_empty() { return Deduction { reason: :island_escape, spots: exits } }
   straits = straits_of(@chart)
-  if not straits.is_empty() { return (:water_escape, straits) }
+  if not straits.is_empty() { return Deduction { reason: :water_escape, spots: straits } }
   var survey = Survey.of(self)
   distant = @unknown.filter(spot => survey.reached_by[spot] == no_piece)
-  if not distant.is_empty() { return (:reach, distant) }
+  if not distant.is_empty() {
+    return Deduction { reason: :reach, spots: distant, is_insight: true }
+  }
+
   bridges = survey.bridges(self)
-  if not bridges.is_empty() { return (:island_escape, bridges) }
+  if not bridges.is_empty() {
+    return Deduction { reason: :island_escape, spots: bridges, is_insight: true }
+  }
+
   none
 }
 
