@@ -34,6 +34,9 @@ pub fn Chart.block(self, spot: Int) -> [Int; 4] {
   [spot, spot + 1, spot + @stride(), spot + @stride() + 1]
 }
 
+// Returns the top left corners of the four blocks that this spot is in.
+pub fn Chart.corners_around(self, spot: Int) -> [Int; 4] { @block(spot - @stride() - 1) }
+
 pub fn Chart.spots_marked(self, mark: Mark) -> List<Int> {
   var spots = List<Int>()
   for spot, each in @marks {

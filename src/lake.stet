@@ -110,9 +110,12 @@ fn Lake.break_pool(edit self, corner: Int, edit rng: Rng) -> Bool {
   true
 }
 
+// A larger island is seldom solvable as it first grows, so it has to get there a cell at a time.
+const largest_new_island = 9
+
 // Grows a new island toward a random size, and returns the size that it had room for.
 fn Lake.grow_island(edit self, start: Int, edit rng: Rng) -> Int {
-  goal = rng.between(2, @largest)
+  goal = rng.between(2, min(@largest, largest_new_island))
   var island: List<Int> = [start]
   @chart.marks[start] = :land
   while island.size < goal {
@@ -134,7 +137,7 @@ fn Lake.shuffled_shore(self, island: [Int], edit rng: Rng) -> List<Int> {
 }
 
 fn Lake.is_in_pool(self, spot: Int) -> Bool {
-  @chart.block(spot - @chart.stride() - 1).any(corner => @is_pool(corner))
+  @chart.corners_around(spot).any(corner => @is_pool(corner))
 }
 
 // Whether a cell of water can join this island, without touching another or parting the water.

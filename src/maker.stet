@@ -3,6 +3,7 @@ import random { Rng }
 import ./grid { Cell, Grid }
 import ./lake { Change, Lake, Largest }
 import ./referee { Verified, verify }
+import ./rules { Puzzle }
 import ./solver { Attempt, solve }
 
 // All that decides which puzzle is made.
@@ -64,18 +65,21 @@ table size_appeal(size: Int) -> Int {
   else => 3 * (size - 4)
 }
 
-fn Draft.appeal(self) -> Int {
-  @lake.puzzle().clues.sum(clue => size_appeal(clue.size)) + insight_appeal * @attempt.insights
-}
+fn sizes_appeal(puzzle: Puzzle) -> Int { puzzle.clues.sum(clue => size_appeal(clue.size)) }
 
 // Makes a solvable puzzle more interesting, by changes that leave it solvable.
 fn polish(edit draft: Draft, edit rng: Rng) {
   cells = draft.lake.puzzle().grid.cells()
   for _ in 0..polishes_per_cell * cells.size {
     lake = changed(draft.lake, cells[rng.below(cells.size)], edit rng)
-    if lake.puzzle() == draft.lake.puzzle() { continue }
+    (before, after) = (draft.lake.puzzle(), lake.puzzle())
+
+    // Solving takes nearly all the time, so a change that spoils the sizes is dropped unsolved.
+    margin = sizes_appeal(after) - sizes_appeal(before) + slack(edit rng)
+    if after == before or margin < 0 { continue }
     next = Draft.of(lake)
-    if next.attempt.unsettled.is_empty() and next.appeal() + slack(edit rng) >= draft.appeal() {
+    new_insights = next.attempt.insights - draft.attempt.insights
+    if next.attempt.unsettled.is_empty() and margin + insight_appeal * new_insights >= 0 {
       draft = next
     }
   }

@@ -19,11 +19,10 @@ pub fn solve(puzzle: Puzzle) -> Attempt {
       solver.mark(spot, reason.makes_land)
       steps.push(Step { cell: solver.chart.cell_at(spot), reason })
     }
-
-    solver.unknown.retain(spot => solver.chart.marks[spot] is :unknown)
   }
 
-  Attempt { steps, unsettled: solver.unknown.map(spot => solver.chart.cell_at(spot)), insights }
+  unsettled = solver.chart.spots_marked(:unknown).map(spot => solver.chart.cell_at(spot))
+  Attempt { steps, unsettled, insights }
 }
 
 type Deduction { reason: Reason, spots: List<Int>, is_insight: Bool = false }
@@ -34,7 +33,16 @@ type Piece { spots: List<Int>, number: Int? }
 const no_piece = -1
 
 // A piece that has been merged into another is left in `pieces`, with no spots.
-type Solver { chart: Chart, unknown: List<Int>, pieces: List<Piece>, piece_at: List<Int> }
+type Solver {
+  chart: Chart,
+  pieces: List<Piece>,
+  piece_at: List<Int>,
+
+  // The three easy rules only look where something has changed since they last did.
+  shores_to_check: List<Int>,      // pieces that have grown
+  pools_to_check: List<Int> = [],  // spots of new water
+  exits_to_check: List<Int>,       // pieces that have grown, or lost an exit
+}
 
 fn Solver.new(puzzle: Puzzle) -> Solver {
   var chart = Chart.filled(puzzle.grid, :unknown), pieces = List<Piece>()
@@ -46,12 +54,21 @@ fn Solver.new(puzzle: Puzzle) -> Solver {
     pieces.push(Piece { spots: [spot], number: clue.size })
   }
 
-  Solver { unknown: chart.spots_marked(:unknown), chart, pieces, piece_at }
+  ids = List.filled_by(pieces.size, id => id)
+  Solver { chart, pieces, piece_at, shores_to_check: ids, exits_to_check: ids }
 }
 
 fn Solver.mark(edit self, spot: Int, is_land: Bool) {
   @chart.marks[spot] = if is_land { :land } else { :water }
-  if not is_land { return }
+  if not is_land {
+    @pools_to_check.push(spot)
+    for next in @chart.neighbors(spot) {
+      if @piece_at[next] != no_piece { @exits_to_check.push(@piece_at[next]) }
+    }
+
+    return
+  }
+
   var merged = Piece { spots: [spot], number: none }
   for id in @pieces_beside(spot) {
     if id == no_piece { continue }
@@ -61,6 +78,8 @@ fn Solver.mark(edit self, spot: Int, is_land: Bool) {
   }
 
   for each in merged.spots { @piece_at[each] = @pieces.size }
+  @shores_to_check.push(@pieces.size)
+  @exits_to_check.push(@pieces.size)
   @pieces.push(merged)
 }
 
@@ -76,18 +95,18 @@ fn Solver.pieces_beside(self, spot: Int) -> [Int; 4] {
 
 // Tries the rules in the order that a person would, and returns all that the first useful one
 // finds.
-fn Solver.easiest_deduction(self) -> Deduction? {
-  if @unknown.is_empty() { return none }
-  separating = @unknown.filter(spot => @must_separate(spot))
+fn Solver.easiest_deduction(edit self) -> Deduction? {
+  separating = @separating_spots()
   if not separating.is_empty() { return Deduction { reason: :separation, spots: separating } }
-  pooling = @unknown.filter(spot => @would_pool(spot))
+  pooling = @pooling_spots()
   if not pooling.is_empty() { return Deduction { reason: :pool, spots: pooling } }
-  exits = @pieces.filter_map(piece => @only_exit(piece))
+  exits = @exits_to_check.filter_map(id => @only_exit(@pieces[id]))
+  @exits_to_check.clear()
   if not exits.is_empty() { return Deduction { reason: :island_escape, spots: exits } }
   straits = straits_of(@chart)
   if not straits.is_empty() { return Deduction { reason: :water_escape, spots: straits } }
   var survey = Survey.of(self)
-  distant = @unknown.filter(spot => survey.reached_by[spot] == no_piece)
+  distant = @chart.spots_marked(:unknown).filter(spot => survey.reached_by[spot] == no_piece)
   if not distant.is_empty() {
     return Deduction { reason: :reach, spots: distant, is_insight: true }
   }
@@ -98,6 +117,20 @@ fn Solver.easiest_deduction(self) -> Deduction? {
   }
 
   none
+}
+
+fn Solver.separating_spots(edit self) -> List<Int> {
+  var found = List<Int>()
+  for id in @shores_to_check {
+    for spot in @pieces[id].spots {
+      for next in @chart.neighbors(spot) {
+        if @chart.marks[next] is :unknown and @must_separate(next) { found.push(next) }
+      }
+    }
+  }
+
+  @shores_to_check.clear()
+  found
 }
 
 fn Solver.must_separate(self, spot: Int) -> Bool {
@@ -114,10 +147,20 @@ fn Solver.must_separate(self, spot: Int) -> Bool {
   number is some(limit) and size > limit
 }
 
-fn Solver.would_pool(self, spot: Int) -> Bool {
-  @chart.block(spot - @chart.stride() - 1).any(corner => {
-    @chart.block(corner).all(each => each == spot or @chart.marks[each] is :water)
-  })
+fn Solver.pooling_spots(edit self) -> List<Int> {
+  var found = List<Int>()
+  for water in @pools_to_check {
+    for corner in @chart.corners_around(water) {
+      block = @chart.block(corner)
+      if block.count(spot => @chart.marks[spot] is :water) < 3 { continue }
+      if block.first_where(spot => @chart.marks[spot] is :unknown) is some(last) {
+        found.push(last)
+      }
+    }
+  }
+
+  @pools_to_check.clear()
+  found
 }
 
 // Returns the one cell that an unfinished piece can grow into, if it has just one.
@@ -171,7 +214,9 @@ fn Survey.of(solver: Solver) -> Survey {
 // Lists a numbered piece's spots, and then those that it could stretch to, nearest first.
 fn Survey.room(edit self, solver: Solver, id: Int, blocked: Int?) -> List<Int> {
   number = solver.pieces[id].number else panic("a stray has no room of its own")
-  var room = copy solver.pieces[id].spots, done = 0
+  var room = List<Int>(), done = 0
+  room.reserve(8 * number)  // Growing it a little at a time takes longer than filling it.
+  room.extend(solver.pieces[id].spots)
   for spot in room { @seen[spot] = true }
   for _ in solver.pieces[id].spots.size..number {
     layer_end = room.size
