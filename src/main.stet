@@ -1,9 +1,12 @@
 // The command: reads the options, makes a puzzle and prints it.
 import cli
 import io
+import markup
 import ./grid { Grid, Side }
 import ./lake { Largest }
 import ./maker { Recipe, make }
+import ./referee { Verified }
+import ./sheets { puzzle_sheet }
 import ./text { puzzle_text }
 
 // Makes a shading puzzle (Nurikabe) that can be solved without guessing.
@@ -12,25 +15,42 @@ data Options {
   height: Side = 10,     // how many rows
   largest: Largest = 9,  // the most cells that an island may have
   seed: u64?,            // makes the same puzzle again; without it, one is picked at random
+  out: cli.File?,        // also saves the puzzle in this folder, as SVG
 }
 
-Options is cli.Cli
+Options is cli.Cli { out as "-o --out FOLDER" }
 
 // A seed that's picked for the user is short enough to copy from a printed sheet.
 const picked_seeds = 1_000_000_000
 
-fn main() -> u8 {
-  options = cli.read<Options>("islands") catch e { return cli.report(e) }
+fn run(options: Options) {
   recipe = Recipe {
     grid: Grid { width: options.width, height: options.height },
     largest: options.largest,
     seed: options.seed else u64(Random.below(picked_seeds)),
   }
 
+  // This comes first, so that nobody waits through a long search to learn of a bad folder.
+  if options.out is some(folder) { io.make_folders(folder.path()) }
   made = make(recipe)
-  io.write_stdout("{recipe.caption()}\n\n{puzzle_text(made.puzzle)}") catch e {
-    return io.report(1, "islands: couldn't print the puzzle: {e}")
-  }
+  if options.out is some(folder) { save_sheets(made, recipe, folder.path()) }
+  io.write_stdout("{recipe.caption()}\n\n{puzzle_text(made.puzzle)}")
+}
 
+// The names hold the whole recipe, so one puzzle's sheets never replace another's.
+fn save_sheets(made: Verified, recipe: Recipe, folder: Path) {
+  stem = "{recipe.grid.width}x{recipe.grid.height}-{recipe.largest}-{recipe.seed}"
+  save(folder, "{stem}-puzzle.svg", puzzle_sheet(made.puzzle, recipe.caption()))
+}
+
+fn save(folder: Path, name: Str, sheet: Html) {
+  path: Path = "{folder}/{name}"
+  io.save(path, sheet.text())
+  io.print_error("saved {path}")
+}
+
+fn main() -> u8 {
+  options = cli.read<Options>("islands") catch e { return cli.report(e) }
+  run(options) catch e { return io.report(1, "islands: {e}") }
   0
 }

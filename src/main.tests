@@ -1,5 +1,5 @@
 // These tests run the real main on a simulated machine.
-import server/scenarios { CommandResult, run_command }
+import server/scenarios { CommandResult, read_file, write_file, run_command }
 
 fn with_tool(scene: fn()) { scenarios.run(main, autostart: false, scene) }
 
@@ -28,5 +28,28 @@ test "an option that's out of range is refused by name" with scenarios {
       expect result.exit_code == 2 and result.stdout == ""
       expect result.stderr.contains(arguments.cut(' ').0)
     }
+  })
+}
+
+test "--out makes the folder and saves the sheets there" with scenarios {
+  recipe = Recipe { grid: Grid { width: 6, height: 4 }, largest: 9, seed: 7 }
+  made = make(recipe)
+  with_tool(() => {
+    expect run_command("--width 6 --height 4 --seed 7 --out club/june") == CommandResult {
+      stdout: run_command("--width 6 --height 4 --seed 7").stdout,
+      stderr: "saved club/june/6x4-9-7-puzzle.svg\n",
+    }
+
+    expect read_file("club/june/6x4-9-7-puzzle.svg")
+      == puzzle_sheet(made.puzzle, recipe.caption()).text()
+  })
+}
+
+test "a folder that can't be made is reported, and nothing is printed" with scenarios {
+  with_tool(() => {
+    write_file("taken", "a file")
+    result = run_command("--out taken")
+    expect result.exit_code == 1 and result.stdout == "" and result.stderr.contains("taken")
+    expect read_file("taken") == "a file"
   })
 }
