@@ -6,7 +6,7 @@ import ./grid { Grid, Side }
 import ./lake { Largest }
 import ./maker { Recipe, make }
 import ./referee { Verified }
-import ./sheets { puzzle_sheet }
+import ./sheets { key_sheet, puzzle_sheet }
 import ./text { puzzle_text }
 
 // Makes a shading puzzle (Nurikabe) that can be solved without guessing.
@@ -15,7 +15,7 @@ data Options {
   height: Side = 10,     // how many rows
   largest: Largest = 9,  // the most cells that an island may have
   seed: u64?,            // makes the same puzzle again; without it, one is picked at random
-  out: cli.File?,        // also saves the puzzle in this folder, as SVG
+  out: cli.File?,        // also saves the puzzle and its key in this folder, as SVG
 }
 
 Options is cli.Cli { out as "-o --out FOLDER" }
@@ -41,6 +41,7 @@ fn run(options: Options) {
 fn save_sheets(made: Verified, recipe: Recipe, folder: Path) {
   stem = "{recipe.grid.width}x{recipe.grid.height}-{recipe.largest}-{recipe.seed}"
   save(folder, "{stem}-puzzle.svg", puzzle_sheet(made.puzzle, recipe.caption()))
+  save(folder, "{stem}-key.svg", key_sheet(made, recipe.caption()))
 }
 
 fn save(folder: Path, name: Str, sheet: Html) {

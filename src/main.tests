@@ -37,11 +37,12 @@ test "--out makes the folder and saves the sheets there" with scenarios {
   with_tool(() => {
     expect run_command("--width 6 --height 4 --seed 7 --out club/june") == CommandResult {
       stdout: run_command("--width 6 --height 4 --seed 7").stdout,
-      stderr: "saved club/june/6x4-9-7-puzzle.svg\n",
+      stderr: "saved club/june/6x4-9-7-puzzle.svg\nsaved club/june/6x4-9-7-key.svg\n",
     }
 
     expect read_file("club/june/6x4-9-7-puzzle.svg")
       == puzzle_sheet(made.puzzle, recipe.caption()).text()
+    expect read_file("club/june/6x4-9-7-key.svg") == key_sheet(made, recipe.caption()).text()
   })
 }
 

@@ -1,7 +1,10 @@
 // Lays out the SVG sheets.
 import markup
-import ./board { blank_board, cell_size, ink }
+import ./board { blank_board, cell_size, finished_board, ink, lettered, snapshot_board }
+import ./grid { Cell }
+import ./referee { Verified }
 import ./rules { Puzzle }
+import ./steps { Reason, Step }
 
 const margin = 40
 const header_height = 110
@@ -29,6 +32,80 @@ pub fn puzzle_sheet(puzzle: Puzzle, caption: Str) -> Html {
   }
 
   sheet(width, y + margin, "Islands in One Lake", caption, parts)
+}
+
+table explanation(reason: Reason) -> Str {
+  :separation    => "Separation: as land, it would join two numbers or make an island too large."
+  :reach         => "Reach: no number's island can stretch this far."
+  :water_escape  => "Water's escape: as land, it would cut the water in two."
+  :island_escape => "Island's escape: as water, it would leave an island too small, or without a number."
+  :pool          => "Pool: as water, it would complete a two-by-two block."
+}
+
+type Panel { heading: Text, board: Html }
+
+// Three snapshots, each a quarter of the steps further on, and then the finished map.
+fn key_panels(made: Verified) -> List<Panel> {
+  var panels = List<Panel>(), shown = 0
+  for quarter in 1..=3 {
+    end = (made.steps.size * quarter).ceil_div(4)
+    panels.push(Panel {
+      heading: "After {end} of {made.steps.size} steps",
+      board: snapshot_board(made.puzzle, made.steps[..shown], made.steps[shown..end]),
+    })
+
+    shown = end
+  }
+
+  panels.push(Panel {
+    heading: "The finished map",
+    board: finished_board(made.puzzle, made.answer),
+  })
+
+  panels
+}
+
+const heading_height = 30
+const legend_width = 600
+
+// The answer key: four panels, two by two, above a legend of the reasons.
+pub fn key_sheet(made: Verified, caption: Str) -> Html {
+  board_width = made.puzzle.grid.width * cell_size
+  panel_width = max(board_width, legend_width / 2)
+  panel_height = heading_height + made.puzzle.grid.height * cell_size + line_height
+  width = 2 * panel_width + 3 * margin
+  var parts = List<Html>()
+  for at, panel in key_panels(made) {
+    middle = margin + (at % 2) * (panel_width + margin) + panel_width / 2
+    top = header_height + (at / 2) * panel_height
+    parts.push(centered(middle, top + 18, 17, panel.heading))
+    parts.push(placed(middle - board_width / 2, top + heading_height, panel.board))
+  }
+
+  legend_top = header_height + 2 * panel_height + line_height
+  parts.push(
+    centered(
+      width / 2,
+      legend_top,
+      14,
+      "In each snapshot, the newly settled cells are darker, and their letters say why.",
+    )
+  )
+  var y = legend_top + 14
+  for reason in Reason.all {
+    parts.push(placed((width - legend_width) / 2, y, legend_line(reason)))
+    y += cell_size
+  }
+
+  sheet(width, y + margin, "Islands in One Lake: the key", caption, parts)
+}
+
+fn legend_line(reason: Reason) -> Html {
+  sample = lettered(Step { cell: Cell { row: 0, column: 0 }, reason })
+  """
+    <g transform="scale(0.8)">{sample}</g><text x="{cell_size + 4}" y="19" font-size="14">{explanation(reason)}</text>
+
+    """
 }
 
 fn sheet(width: Int, height: Int, title: Str, caption: Str, parts: [Html]) -> Html {
