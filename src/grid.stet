@@ -25,6 +25,8 @@ pub fn Grid.has(self, cell: Cell) -> Bool { 0 <= cell.row < @height and 0 <= cel
 
 // Lists the cells in reading order.
 pub fn Grid.cells(self) -> List<Cell> {
+  claim every cell: Cell { result.has(cell) == @has(cell) }
+
   var cells = List<Cell>()
   for row in 0..@height {
     for column in 0..@width { cells.push(Cell { row, column }) }

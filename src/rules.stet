@@ -73,8 +73,13 @@ pub spec fn solves(answer: Answer, puzzle: Puzzle) -> Bool {
 
 // Whether the cells are all different, and each after the first shares an edge with an earlier one.
 fn is_one_piece(cells: [Cell]) -> Bool {
+  claim if result { cells.all_distinct(cell => cell) and is_connected(cells) }
+
   var earlier = Set<Cell>()
   for at, cell in cells {
+    invariant every other: Cell { earlier.has(other) == cells[..at].has(other) }
+    invariant cells[..at].all_distinct(each => each) and is_connected(cells[..at])
+
     if earlier.has(cell) { return false }
     if at > 0 and not cell.neighbors().any(next => earlier.has(next)) { return false }
     earlier.add(cell)
@@ -85,6 +90,16 @@ fn is_one_piece(cells: [Cell]) -> Bool {
 
 // Returns the position of the island that each land cell is in, or none if two islands overlap.
 fn owners_of(islands: [List<Cell>]) -> Map<Cell, Int>? {
+  claim if result is some(owners) {
+    every cell, k in owners { 0 <= k < islands.size and islands[k].has(cell) }
+  }
+
+  claim if result is some(owners) {
+    every k, island in islands {
+      every cell in island { owners.get(cell) == k }
+    }
+  }
+
   var owners = Map<Cell, Int>()
   for k, island in islands {
     for cell in island {
@@ -97,6 +112,8 @@ fn owners_of(islands: [List<Cell>]) -> Map<Cell, Int>? {
 }
 
 pub fn is_answer(answer: Answer, puzzle: Puzzle) -> Bool {
+  claim if result { solves(answer, puzzle) }
+
   if answer.islands.size != puzzle.clues.size { return false }
   for k, island in answer.islands {
     clue = puzzle.clues[k]
@@ -131,6 +148,8 @@ pub fn flood(start: Cell, is_open: fn(Cell) -> Bool) -> Set<Cell> {
 
 // Returns the map in which just these cells are land, or none if it breaks a rule.
 pub fn answer_from(puzzle: Puzzle, land: Set<Cell>) -> Answer? {
+  claim if result is some(answer) { solves(answer, puzzle) }
+
   islands = puzzle.clues.map(clue => flood(clue.cell, cell => land.has(cell)).into_list())
   var water = List<Cell>()
   if puzzle.grid.cells().first_where(cell => not land.has(cell)) is some(start) {
