@@ -133,17 +133,50 @@ pub fn is_answer(answer: Answer, puzzle: Puzzle) -> Bool {
 
 // Lists `start` and all that's joined to it through cells that pass the test, nearest first.
 pub fn flood(start: Cell, is_open: fn(Cell) -> Bool) -> Set<Cell> {
+  claim result.has(start) and is_connected(result.keys())
+  claim every cell in result { cell == start or is_open(cell) }
+  claim every cell in result {
+    every next: Cell {
+      if share_edge(cell, next) and is_open(next) { result.has(next) }
+    }
+  }
+
   var found = Set<Cell>(), done = 0
   found.add(start)
   while done < found.size {
-    for next in found.key_at(done).neighbors() {
-      if is_open(next) { found.add(next) }
+    invariant 0 <= done <= found.size and found.has(start) and is_connected(found.keys())
+    invariant every cell in found { cell == start or is_open(cell) }
+    invariant every at in 0..done {
+      every next: Cell {
+        if share_edge(found.keys()[at], next) and is_open(next) { found.has(next) }
+      }
     }
 
+    add_neighbors(edit found, found.key_at(done), is_open)
     done += 1
   }
 
   found
+}
+
+fn add_neighbors(edit found: Set<Cell>, cell: Cell, is_open: fn(Cell) -> Bool) {
+  proved require found.has(cell) and is_connected(found.keys())
+  claim is_connected(found.keys()) and (old found).keys().is_prefix_of(found.keys())
+  claim every other: Cell {
+    found.has(other) == ((old found).has(other) or (share_edge(cell, other) and is_open(other)))
+  }
+
+  for next in cell.neighbors() {
+    if is_open(next) {
+      proof stays_connected(found.keys(), cell, next)
+      found.add(next)
+    }
+  }
+}
+
+proof fn stays_connected(cells: [Cell], member: Cell, next: Cell) {
+  require is_connected(cells), cells.has(member), share_edge(member, next)
+  claim is_connected(cells + [next])
 }
 
 // Returns the map in which just these cells are land, or none if it breaks a rule.

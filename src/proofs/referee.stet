@@ -1,0 +1,84 @@
+// The lemmas behind the referee's claims.
+part of referee
+
+// If no edge between two of some connected cells crosses a border, they're all on one side of it.
+proof fn connected_is_undivided(cells: [Cell], is_inside: fn(Cell) -> Bool) {
+  require is_connected(cells)
+  require every a in cells {
+    every b in cells {
+      if share_edge(a, b) { is_inside(a) == is_inside(b) }
+    }
+  }
+
+  claim every cell in cells { is_inside(cell) == is_inside(cells[0]) }
+
+  if cells.size > 1 { connected_is_undivided(cells[..cells.size - 1], is_inside) }
+}
+
+// Connected land that has a clue is part of that clue's island.
+proof fn piece_is_in_its_island(answer: Answer, puzzle: Puzzle, k: Int, piece: [Cell]) {
+  require solves(answer, puzzle), 0 <= k < puzzle.clues.size
+  require is_connected(piece), piece.all_distinct(cell => cell), piece.has(puzzle.clues[k].cell)
+  require every cell in piece { is_land(answer, cell) }
+  claim every cell in piece { answer.islands[k].has(cell) }
+  claim piece.size <= puzzle.clues[k].size
+
+  island = answer.islands[k]
+  connected_is_undivided(piece, cell => island.has(cell))
+  pigeonhole(piece, cell => cell, island)
+}
+
+proof fn island_is_open(
+  answer: Answer,
+  puzzle: Puzzle,
+  known: Known,
+  owners: Map<Cell, Int>,
+  k: Int,
+) {
+  require solves(answer, puzzle),
+    agrees(answer, known),
+    owns(answer, owners),
+    0 <= k < puzzle.clues.size
+  claim every cell in answer.islands[k] { is_open_to(k, cell, puzzle, known, owners) }
+}
+
+// How many of the island's cells are in the room.
+spec fn overlap(island: [Cell], room: Set<Cell>) -> Int { island.count(cell => room.has(cell)) }
+
+proof fn subset_overlaps_fully(island: [Cell], room: Set<Cell>) {
+  require every cell in room { island.has(cell) }
+  claim overlap(island, room) >= room.size
+
+  pigeonhole(room.keys(), cell => cell, island.filter(cell => room.has(cell)))
+}
+
+proof fn full_overlap(island: [Cell], room: Set<Cell>) {
+  require overlap(island, room) >= island.size
+  claim every cell in island { room.has(cell) }
+}
+
+proof fn overlap_grows(island: [Cell], room: Set<Cell>, wider: Set<Cell>) {
+  require every cell in room { wider.has(cell) }
+  claim overlap(island, wider) >= overlap(island, room)
+  claim if island.any(cell => wider.has(cell) and not room.has(cell)) {
+    overlap(island, wider) > overlap(island, room)
+  }
+}
+
+// Widening a room along a connected island takes in another of its cells, if any is left.
+proof fn widening_gains(island: [Cell], room: Set<Cell>, wider: Set<Cell>) {
+  require island.size > 0, is_connected(island), room.has(island[0])
+  require every cell in room { wider.has(cell) }
+  require every a in island {
+    every b in island {
+      if room.has(a) and share_edge(a, b) { wider.has(b) }
+    }
+  }
+
+  claim overlap(island, wider) >= min(overlap(island, room) + 1, island.size)
+
+  overlap_grows(island, room, wider)
+  if not island.any(cell => wider.has(cell) and not room.has(cell)) {
+    connected_is_undivided(island, cell => room.has(cell))
+  }
+}
