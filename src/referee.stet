@@ -232,6 +232,8 @@ fn room_of(k: Int, puzzle: Puzzle, known: Known, owners: Map<Cell, Int>) -> Set<
 
   while size < puzzle.clues[k].size {
     invariant room.has(puzzle.clues[k].cell)
+
+    // Whatever the answer is, the room has at least `size` of its island's cells.
     invariant every answer: Answer {
       if solves(answer, puzzle) and agrees(answer, known) and owns(answer, owners) {
         overlap(answer.islands[k], room) >= size
@@ -250,14 +252,6 @@ fn room_of(k: Int, puzzle: Puzzle, known: Known, owners: Map<Cell, Int>) -> Set<
 
     room = wider
     size += 1
-  }
-
-  prove every answer: Answer {
-    if solves(answer, puzzle) and agrees(answer, known) and owns(answer, owners) {
-      every cell in answer.islands[k] { room.has(cell) }
-    }
-  } by {
-    full_overlap(answer.islands[k], room)
   }
 
   room

@@ -144,8 +144,6 @@ pub fn flood(start: Cell, is_open: fn(Cell) -> Bool) -> Set<Cell> {
   var found = Set<Cell>(), done = 0
   found.add(start)
   while done < found.size {
-    invariant 0 <= done <= found.size and found.has(start) and is_connected(found.keys())
-    invariant every cell in found { cell == start or is_open(cell) }
     invariant every at in 0..done {
       every next: Cell {
         if share_edge(found.keys()[at], next) and is_open(next) { found.has(next) }

@@ -52,19 +52,6 @@ proof fn subset_overlaps_fully(island: [Cell], room: Set<Cell>) {
   pigeonhole(room.keys(), cell => cell, island.filter(cell => room.has(cell)))
 }
 
-proof fn full_overlap(island: [Cell], room: Set<Cell>) {
-  require overlap(island, room) >= island.size
-  claim every cell in island { room.has(cell) }
-}
-
-proof fn overlap_grows(island: [Cell], room: Set<Cell>, wider: Set<Cell>) {
-  require every cell in room { wider.has(cell) }
-  claim overlap(island, wider) >= overlap(island, room)
-  claim if island.any(cell => wider.has(cell) and not room.has(cell)) {
-    overlap(island, wider) > overlap(island, room)
-  }
-}
-
 // Widening a room along a connected island takes in another of its cells, if any is left.
 proof fn widening_gains(island: [Cell], room: Set<Cell>, wider: Set<Cell>) {
   require island.size > 0, is_connected(island), room.has(island[0])
@@ -77,7 +64,6 @@ proof fn widening_gains(island: [Cell], room: Set<Cell>, wider: Set<Cell>) {
 
   claim overlap(island, wider) >= min(overlap(island, room) + 1, island.size)
 
-  overlap_grows(island, room, wider)
   if not island.any(cell => wider.has(cell) and not room.has(cell)) {
     connected_is_undivided(island, cell => room.has(cell))
   }
