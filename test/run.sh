@@ -1,0 +1,32 @@
+#!/bin/sh
+# Tests the built program, $PROGRAM, in an empty folder.
+set -eu
+
+# Runs a command, saves what it prints in the files out and err, and checks its exit code.
+expect_exit() {
+  expected_code=$1
+  shift
+  code=0
+  "$@" > out 2> err || code=$?
+  if [ "$code" != "$expected_code" ]; then
+    echo "$*: expected exit code $expected_code, but got $code: $(cat err)"
+    exit 1
+  fi
+}
+
+# The same seed gives the same puzzle and sheets.
+expect_exit 0 "$PROGRAM" --seed 1 --out first
+mv out first.txt
+expect_exit 0 "$PROGRAM" --seed 1 --out second
+diff first.txt out
+diff -r first second
+
+# Another puzzle's sheets go beside those.
+expect_exit 0 "$PROGRAM" --seed 1 --largest 5 --out first
+test "$(ls first | wc -l)" -eq 4
+diff first/10x10-9-1-key.svg second/10x10-9-1-key.svg
+
+expect_exit 2 "$PROGRAM" --width 1
+expect_exit 1 "$PROGRAM" --out first.txt
+expect_exit 0 "$PROGRAM" --help
+grep -q usage out
