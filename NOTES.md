@@ -4,7 +4,7 @@
 - How hard should a puzzle be? The spec names experienced solvers, and three kinds of reasoning.
   The solver uses those, and the ban on pools, and never tries a guess to see where it leads.
 - What if no placing of the numbers lets the solver finish? Some maps have none, so the maker may
-  also regrow the islands around the place where the solver is stuck.
+  also stretch, trim or regrow islands. It does that to make a solvable puzzle more interesting, too.
 
 ## Rules that must always hold
 1. Each island contains one number, and that number is how many cells it has.
@@ -14,3 +14,13 @@
    exactly one answer.
 5. The key shows the answer to my puzzle, and no snapshot shows anything that turns out wrong.
 6. The same options and seed give me the same puzzle again.
+
+## Other rules that a user would notice
+- A side is at most 65,535, only so that counts can't overflow. Time runs out long before that.
+- `--largest` is a ceiling, not a target. A puzzle's largest island is often smaller.
+- A step settles one cell. The snapshots come after a quarter, a half and three quarters of the
+  steps, rounded up.
+- A sheet's name is WIDTHxHEIGHT-LARGEST-SEED, so a run replaces only the sheets of the same recipe.
+  The folder is made if it's missing, and each saved name goes to standard error.
+- The puzzle sheet shows its seed, so anyone who has the program can make its key.
+- The exit code is 2 for a bad option, and 1 if the output can't be printed or saved.

@@ -54,3 +54,22 @@ test "a folder that can't be made is reported, and nothing is printed" with scen
     expect read_file("taken") == "a file"
   })
 }
+
+// A club may keep just the seed of a puzzle, so a change that alters this one should be deliberate.
+test "the README's example" with scenarios {
+  expected = """
+    7 x 7, islands up to 9, seed 1
+
+    . . . . . . .
+    . . 4 . . . .
+    . . . . . . .
+    . . . . 2 . .
+    . . . . . . 3
+    6 . . . . 4 .
+    . . . . . . .
+
+    """
+  with_tool(() => {
+    expect run_command("--width 7 --height 7 --seed 1") == CommandResult { stdout: expected }
+  })
+}
