@@ -2,6 +2,7 @@ import ./board { letter }
 import ./grid { Grid }
 import ./maker { Recipe, make }
 import ./model { obeys_rules, puzzle_drawn }
+import ./picture { Area, Picture, picture_of }
 import ./rules { Clue }
 
 fn attribute(element: Str, name: Str) -> Str {
@@ -73,4 +74,93 @@ test "the key, read back, has a finished map and three snapshots that lead up to
     expect 0 <= 4 * shown - (at + 1) * made.steps.size < 4
     expect svg.contains(">After {shown} of {made.steps.size} steps<")
   }
+}
+
+// The rest of these tests go by what's painted on the page, and not by the markup's classes.
+
+fn expect_legible(picture: Picture) {
+  for at, paint in picture.paints {
+    expect picture.page.holds(paint.area)
+    if paint.shape is :patch { continue }
+    expect paint.color.brightness() + 100 <= picture.color_under(paint.area).brightness()
+    if paint.shape is :label(_) {
+      expect paint.area.bottom - paint.area.top >= 12.0
+    } else {
+      expect paint.weight >= 0.25
+    }
+
+    for later in picture.paints[at + 1..] {
+      if not later.area.overlaps(paint.area.grown(paint.weight / 2.0)) { continue }
+
+      // Lines may cross, and a frame may hold things. Nothing else is painted over anything.
+      expect (paint.shape is :line and later.shape is :line)
+        or (paint.shape is :frame and later.shape is :label(_) and paint.area.holds(later.area))
+        or (later.shape is :frame and later.area.holds(paint.area))
+    }
+  }
+
+  frames = picture.frames()
+  expect frames.all(frame => frames.count(other => other.overlaps(frame)) == 1)
+}
+
+fn made_for(width: Int, height: Int, seed: u64) -> Verified {
+  make(Recipe { grid: Grid { width, height }, largest: 9, seed })
+}
+
+test "on both sheets, everything is on the page, stands out, and is clear of the rest" {
+  (width, height) = each((2, 2), (2, 12), (18, 2), (7, 6))
+  made = made_for(width, height, 1)
+  longest = Recipe { grid: made.puzzle.grid, largest: Int.max_value(), seed: u64.max_value() }
+  for sheet in [puzzle_sheet(made.puzzle, longest.caption()), key_sheet(made, longest.caption())] {
+    picture = picture_of(sheet.text())
+    expect_legible(picture)
+    expect picture.words_in(picture.page).has(longest.caption())
+  }
+}
+
+// Where a cell would be, if the frame were cut into equal squares.
+fn square_of(cell: Cell, grid: Grid, frame: Area) -> Area {
+  side = (frame.right - frame.left) / F64(grid.width)
+  expect frame.bottom - frame.top == side * F64(grid.height)
+  (left, top) = (frame.left + side * F64(cell.column), frame.top + side * F64(cell.row))
+  Area { left, top, right: left + side, bottom: top + side }
+}
+
+// The frame has a thin line between each two cells, a heavy one between land and water, and no
+// others. Without `land`, there's no coast.
+fn expect_lines(picture: Picture, grid: Grid, frame: Area, land: Set<Cell> = Set()) {
+  lines = picture.paints.filter(paint => paint.shape is :line and paint.area.overlaps(frame))
+  var expected_length = 0.0
+  for cell in grid.cells() {
+    square = square_of(cell, grid, frame)
+    for (next, edge) in [
+      (cell.moved(0, 1), Area { ..square, left: square.right }),
+      (cell.moved(1, 0), Area { ..square, top: square.bottom }),
+    ] {
+      if not grid.has(next) { continue }
+      is_coast = land.has(cell) != land.has(next)
+      along = lines.filter(line => line.area.holds(edge))
+      expect along.count(line => line.weight < 1.0) == 1
+      expect along.count(line => line.weight >= 1.5) == Int(is_coast)
+      expected_length += length_of(edge) * F64(1 + Int(is_coast))
+    }
+  }
+
+  expect lines.sum(line => length_of(line.area)) == expected_length
+}
+
+fn length_of(line: Area) -> F64 { line.right - line.left + line.bottom - line.top }
+
+test "the lines mark out every cell on both sheets, and the finished map's coast" (
+  width: SmallSide,
+  height: SmallSide,
+  seed: u64,
+) {
+  made = made_for(width, height, seed)
+  handout = picture_of(puzzle_sheet(made.puzzle, "").text())
+  key = picture_of(key_sheet(made, "").text())
+  expect handout.frames().size == 1 and key.frames().size == 4
+  expect_lines(handout, made.puzzle.grid, handout.frames()[0])
+  for frame in key.frames()[..3] { expect_lines(key, made.puzzle.grid, frame) }
+  expect_lines(key, made.puzzle.grid, key.frames()[3], Set.of(made.answer.islands.join([])))
 }
