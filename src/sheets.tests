@@ -2,7 +2,7 @@ import ./board { letter }
 import ./grid { Grid }
 import ./maker { Recipe, make }
 import ./model { obeys_rules, puzzle_drawn }
-import ./picture { Area, Picture, picture_of }
+import ./picture { Area, Color, Picture, picture_of }
 import ./rules { Clue }
 
 fn attribute(element: Str, name: Str) -> Str {
@@ -163,4 +163,137 @@ test "the lines mark out every cell on both sheets, and the finished map's coast
   expect_lines(handout, made.puzzle.grid, handout.frames()[0])
   for frame in key.frames()[..3] { expect_lines(key, made.puzzle.grid, frame) }
   expect_lines(key, made.puzzle.grid, key.frames()[3], Set.of(made.answer.islands.join([])))
+}
+
+// What a reader takes a color for: white is blank, blue is water and a warm color is land.
+type Ground = blank | water | land | unclear
+
+fn ground_of(color: Color) -> Ground {
+  if color.brightness() == 255 { return :blank }
+  if color.blue >= color.red + 40 { return :water }
+  if color.red >= color.blue + 40 { :land } else { :unclear }
+}
+
+// These are written out again, so that a slip in the program's tables isn't made here too.
+table legend_for(reason: Reason) -> (Str, Ground, Str) {
+  :separation    => ("s", :water, "Separation: as land, it would join two numbers or make an island too large.")
+  :reach         => ("r", :water, "Reach: no number's island can stretch this far.")
+  :water_escape  => ("w", :water, "Water's escape: as land, it would cut the water in two.")
+  :island_escape => ("i", :land, "Island's escape: as water, it would leave an island too small, or without a number.")
+  :pool          => ("p", :land, "Pool: as water, it would complete a two-by-two block.")
+}
+
+// Returns the legend's sample squares, which are the patches below the last panel.
+fn samples_in(key: Picture) -> List<Area> {
+  key.paints
+    .filter(paint => paint.shape is :patch and paint.area.top > key.frames()[3].bottom)
+    .map(paint => paint.area)
+}
+
+test "the legend gives each reason its own letter, its color and its words" {
+  key = picture_of(key_sheet(made_for(4, 4, 1), "").text())
+  samples = samples_in(key)
+  expect samples.size == Reason.all.size
+  for at, reason in Reason.all {
+    (mark, ground, words) = legend_for(reason)
+    expect key.words_in(Area { ..samples[at], right: key.page.right }) == [mark, words]
+    expect key.words_in(samples[at]) == [mark]
+    expect ground_of(key.color_under(samples[at])) == ground
+  }
+}
+
+// What's seen in a cell. It's dark if it has the color of one of the legend's samples.
+data Look { ground: Ground, words: Text = "", is_dark: Bool = false }
+
+fn looks_in(picture: Picture, grid: Grid, frame: Area, dark: [Color]) -> Map<Cell, Look> {
+  Map.of(grid.cells(), cell => {
+    square = square_of(cell, grid, frame)
+    color = picture.color_under(square)
+    expect picture.color_under(square.grown(-1.0)) == color
+    (
+      cell,
+      Look {
+        ground: ground_of(color),
+        words: picture.words_in(square).join(" "),
+        is_dark: dark.has(color),
+      },
+    )
+  })
+}
+
+fn numbers_on(puzzle: Puzzle, ground: Ground) -> Map<Cell, Look> {
+  var looks = Map.of(puzzle.grid.cells(), cell => (cell, Look { ground: :blank }))
+  for clue in puzzle.clues { looks[clue.cell] = Look { ground, words: "{clue.size}" } }
+  looks
+}
+
+fn heading_of(picture: Picture, frame: Area) -> List<Text> {
+  picture.words_in(Area { ..frame.grown(110.0), top: frame.top - 30.0, bottom: frame.top })
+}
+
+test "each of the key's panels shows what its heading says" (
+  width: SmallSide,
+  height: SmallSide,
+  seed: u64,
+) {
+  made = made_for(width, height, seed)
+  (grid, steps) = (made.puzzle.grid, made.steps)
+  key = picture_of(key_sheet(made, "").text())
+  frames = key.frames().sorted_by(frame => (frame.top, frame.left))
+  dark = samples_in(key).map(sample => key.color_under(sample))
+
+  var shown = 0
+  for at, frame in frames[..3] {
+    end = ((at + 1) * steps.size + 3) / 4
+    var expected = numbers_on(made.puzzle, :land)
+    for index, step in steps[..end] {
+      (mark, ground, _) = legend_for(step.reason)
+      is_new = index >= shown
+      expected[step.cell] = Look { ground, words: if is_new { mark } else { "" }, is_dark: is_new }
+    }
+
+    expect heading_of(key, frame) == ["After {end} of {steps.size} steps"]
+    expect looks_in(key, grid, frame, dark) == expected
+    shown = end
+  }
+
+  var finished = numbers_on(made.puzzle, :land)
+  for cell in grid.cells() {
+    finished[cell].ground = if made.answer.water.has(cell) { :water } else { :land }
+    finished[cell].is_dark = true
+  }
+
+  expect heading_of(key, frames[3]) == ["The finished map"]
+  expect looks_in(key, grid, frames[3], dark) == finished
+}
+
+test "newly settled cells are darker than the earlier ones, as the key says" {
+  key = picture_of(key_sheet(made_for(6, 6, 1), "").text())
+  expect key.words_in(key.page)
+    .has("In each snapshot, the newly settled cells are darker, and their letters say why.")
+
+  colors = Set.of(key.paints.filter(paint => paint.shape is :patch).map(paint => paint.color))
+  for sample in samples_in(key) {
+    dark = key.color_under(sample)
+    pale = colors.keys().filter(color => color != dark and ground_of(color) == ground_of(dark))
+    expect pale.size == 1 and pale[0].brightness() >= dark.brightness() + 20
+  }
+}
+
+test "the puzzle sheet shows the numbers and the rules, and gives nothing away" (
+  width: SmallSide,
+  height: SmallSide,
+  seed: u64,
+) {
+  puzzle = made_for(width, height, seed).puzzle
+  handout = picture_of(puzzle_sheet(puzzle, "").text())
+  frame = handout.frames()[0]
+  expect looks_in(handout, puzzle.grid, frame, []) == numbers_on(puzzle, :blank)
+  expect handout.paints.count(paint => paint.shape is :patch) == 1
+  expect handout.words_in(Area { ..handout.page, top: frame.bottom }) == [
+    "Shade the water. The cells that you leave are islands.",
+    "Each island has one number, which is how many cells it has.",
+    "Different islands never share an edge.",
+    "The water is all connected, and has no two-by-two block.",
+  ]
 }
