@@ -85,7 +85,7 @@ fn Known.settle(edit self, cell: Cell, is_land: Bool) {
   if is_land { @land.add(cell) } else { @water.add(cell) }
 }
 
-// Whether marking the cell the other way would at once break the rule that the step names.
+// Whether the step's reason is true of its cell, given what's known.
 fn is_forced(puzzle: Puzzle, known: Known, step: Step) -> Bool {
   claim if result and puzzle.grid.has(step.cell) {
     every answer: Answer {
@@ -99,7 +99,8 @@ fn is_forced(puzzle: Puzzle, known: Known, step: Step) -> Bool {
   supposed.settle(step.cell, not step.reason.makes_land)
   match step.reason {
     :separation => is_overgrown(puzzle, supposed, step.cell)
-    :reach | :island_escape => is_hemmed_in(puzzle, supposed)
+    :reach => is_out_of_reach(puzzle, known, step.cell)
+    :island_escape => is_hemmed_in(puzzle, supposed)
     :water_escape => is_water_parted(puzzle, supposed)
     :pool => is_pooled(supposed)
   }
@@ -148,6 +149,24 @@ fn is_water_parted(puzzle: Puzzle, known: Known) -> Bool {
   }
 
   not known.water.all(cell => lake.has(cell))
+}
+
+// Whether no number's island can stretch to this cell. If a number's land is right beside it, then
+// distance isn't what's in the way.
+fn is_out_of_reach(puzzle: Puzzle, known: Known, cell: Cell) -> Bool {
+  claim if result {
+    every answer: Answer {
+      if solves(answer, puzzle) and agrees(answer, known) { not is_land(answer, cell) }
+    }
+  }
+
+  owners = known_owners(puzzle, known)
+  if cell.neighbors().any(next => owners.has(next)) { return false }
+  for k in 0..puzzle.clues.size {
+    if room_of(k, puzzle, known, owners).has(cell) { return false }
+  }
+
+  true
 }
 
 // Whether some number has too little room for its island, or some land is out of every number's

@@ -26,6 +26,12 @@ test "each reason is accepted where it holds, and refused where it just fails to
   expect forces(:pool, "##. #?3") and not forces(:pool, "#.. #?3")
 }
 
+test "reach is refused for a cell that's water for some other reason" {
+  expect not forces(:reach, "3?. .#2 .##")  // As land, it would leave the 2 no room.
+  expect not forces(:reach, "3.?. .##2 .###")  // The same, a cell further on.
+  expect not forces(:reach, "5?5 ...") and not forces(:reach, "2o? ...")  // That's separation.
+}
+
 test "a solve is refused if a step is missing, repeated, outside the grid or wrongly explained" {
   puzzle = puzzle_drawn("2..1 .... 1..2")
   steps = solve(puzzle).steps
@@ -47,7 +53,7 @@ test "a lucky guess is refused, whatever reasons are given for it" {
 
 type SmallSide = Int where 2 <= it <= 8
 
-test "the solver takes only forced steps, and misses no separation, pool or route for the water" (
+test "the solver takes only forced steps, and misses no separation, reach, pool or water's route" (
   width: SmallSide,
   height: SmallSide,
   seed: u32,
@@ -63,7 +69,7 @@ test "the solver takes only forced steps, and misses no separation, pool or rout
 
   expect (verify(puzzle, attempt.steps) is not none) == attempt.unsettled.is_empty()
   for cell in attempt.unsettled {
-    for reason in [Reason.separation, :water_escape, :pool] {
+    for reason in [Reason.separation, :reach, :water_escape, :pool] {
       expect not is_forced(puzzle, known, Step { cell, reason })
     }
   }
