@@ -3,6 +3,11 @@
 part proofs/referee
 
 import ./grid { Cell }
+import ./reasons {
+  Known, could_be_lake, could_grow_to, has_other_number, is_beyond_reach, is_block, is_known_after,
+  is_piece_with, is_too_much, reason_holds, takes_in_land, would_cut_water, would_overgrow,
+  would_pool, would_strand, would_stunt,
+}
 import ./rules {
   Answer, Puzzle, answer_from, flood, has_pool, is_connected, is_land, share_edge, solves,
 }
@@ -29,6 +34,15 @@ pub type Verified {
     }
   }
 
+  // No step is a guess: the words of its reason are true, given just the steps before it.
+  claim every at, step in @steps { follows(step, @puzzle, @steps[..at]) }
+
+spec fn follows(step: Step, puzzle: Puzzle, earlier: [Step]) -> Bool {
+  any known: Known {
+    is_known_after(known, puzzle, earlier) and reason_holds(step, puzzle, known)
+  }
+}
+
 spec fn is_same_map(a: Answer, b: Answer) -> Bool {
   every cell: Cell {
     is_land(a, cell) == is_land(b, cell) and a.water.has(cell) == b.water.has(cell)
@@ -47,15 +61,8 @@ pub fn verify(puzzle: Puzzle, steps: [Step]) -> Verified? {
       if solves(answer, puzzle) { agrees(answer, known) }
     }
 
-    invariant every done in steps[..at] {
-      if done.reason.makes_land { known.land.has(done.cell) } else { known.water.has(done.cell) }
-    }
-
-    invariant every cell: Cell {
-      if known.has(cell) {
-        puzzle.clues.any(clue => clue.cell == cell) or steps[..at].any(done => done.cell == cell)
-      }
-    }
+    invariant is_known_after(known, puzzle, steps[..at])
+    invariant every done in 0..at { follows(steps[done], puzzle, steps[..done]) }
 
     if not puzzle.grid.has(step.cell) or known.has(step.cell) { return none }
     if not is_forced(puzzle, known, step) { return none }
@@ -66,27 +73,19 @@ pub fn verify(puzzle: Puzzle, steps: [Step]) -> Verified? {
   Verified { puzzle, answer: try answer_from(puzzle, known.land), steps: copy steps }
 }
 
-// The cells that have been settled.
-data Known { land: Set<Cell>, water: Set<Cell> }
-
 spec fn agrees(answer: Answer, known: Known) -> Bool {
   every cell in known.land { is_land(answer, cell) }
     and every cell in known.water { answer.water.has(cell) }
 }
 
-// No answer to the puzzle agrees with what's known.
-spec fn is_impossible(puzzle: Puzzle, known: Known) -> Bool {
-  every answer: Answer { not (solves(answer, puzzle) and agrees(answer, known)) }
-}
-
-fn Known.has(self, cell: Cell) -> Bool { @land.has(cell) or @water.has(cell) }
-
-fn Known.settle(edit self, cell: Cell, is_land: Bool) {
-  if is_land { @land.add(cell) } else { @water.add(cell) }
+spec fn has_numbers(known: Known, puzzle: Puzzle) -> Bool {
+  every clue in puzzle.clues { known.land.has(clue.cell) }
 }
 
 // Whether the step's reason is true of its cell, given what's known.
 fn is_forced(puzzle: Puzzle, known: Known, step: Step) -> Bool {
+  proved require has_numbers(known, puzzle)
+  claim if result { reason_holds(step, puzzle, known) }
   claim if result and puzzle.grid.has(step.cell) {
     every answer: Answer {
       if solves(answer, puzzle) and agrees(answer, known) {
@@ -95,134 +94,176 @@ fn is_forced(puzzle: Puzzle, known: Known, step: Step) -> Bool {
     }
   }
 
-  var supposed = copy known
-  supposed.settle(step.cell, not step.reason.makes_land)
-  match step.reason {
-    :separation => is_overgrown(puzzle, supposed, step.cell)
+  holds = match step.reason {
+    :separation => is_overgrown(puzzle, known, step.cell)
     :reach => is_out_of_reach(puzzle, known, step.cell)
-    :island_escape => is_hemmed_in(puzzle, supposed)
-    :water_escape => is_water_parted(puzzle, supposed)
-    :pool => is_pooled(supposed)
+    :water_escape => is_water_parted(puzzle, known, step.cell)
+    :island_escape => is_hemmed_in(puzzle, known, step.cell)
+    :pool => is_pooled(known, step.cell)
   }
-}
 
-// Whether the land that's joined to this cell has two numbers, or more cells than its number.
-fn is_overgrown(puzzle: Puzzle, known: Known, start: Cell) -> Bool {
-  claim if result and known.land.has(start) { is_impossible(puzzle, known) }
-
-  piece = flood(start, cell => known.land.has(cell))
-  first = puzzle.clues.find_where(clue => piece.has(clue.cell)) else return false
   prove every answer: Answer {
-    if solves(answer, puzzle) and agrees(answer, known) and known.land.has(start) {
-      piece.size <= puzzle.clues[first].size
-        and every k in first + 1..puzzle.clues.size { not piece.has(puzzle.clues[k].cell) }
+    if holds and puzzle.grid.has(step.cell) and solves(answer, puzzle) and agrees(answer, known) {
+      is_true_of(answer, step.cell, step.reason.makes_land)
     }
   } by {
-    piece_is_in_its_island(answer, puzzle, first, piece.keys())
+    reason_is_sound(answer, puzzle, known, step)
   }
 
-  piece.size > puzzle.clues[first].size
-    or puzzle.clues[first + 1..].any(clue => piece.has(clue.cell))
+  holds
 }
 
-fn is_pooled(known: Known) -> Bool {
-  claim if result {
-    every answer: Answer {
-      if agrees(answer, known) { has_pool(answer.water) }
+// Whether, as land, the cell would be in a piece with two numbers, or more cells than its number.
+fn is_overgrown(puzzle: Puzzle, known: Known, cell: Cell) -> Bool {
+  claim if result { would_overgrow(cell, puzzle, known) }
+
+  piece = flood(cell, next => known.land.has(next))
+  prove is_piece_with(cell, piece.keys(), known)
+  first = puzzle.clues.find_where(clue => piece.has(clue.cell)) else return false
+  is_over = piece.size > puzzle.clues[first].size
+    or puzzle.clues[first + 1..].any(clue => piece.has(clue.cell))
+  prove if is_over { is_too_much(piece.keys(), puzzle) }
+  is_over
+}
+
+fn is_pooled(known: Known, cell: Cell) -> Bool {
+  claim if result { would_pool(cell, known) }
+
+  for corner in cell.moved(-1, -1).block() {
+    if corner.block().all(other => other == cell or known.water.has(other)) {
+      prove is_block(corner.block()) and corner.block().has(cell)
+      return true
     }
   }
 
-  known.water.any(corner => corner.block().all(cell => known.water.has(cell)))
+  false
 }
 
-fn is_water_parted(puzzle: Puzzle, known: Known) -> Bool {
-  claim if result { is_impossible(puzzle, known) }
+// Whether, as land, the cell would leave some water cut off from the rest.
+fn is_water_parted(puzzle: Puzzle, known: Known, cell: Cell) -> Bool {
+  claim if result { would_cut_water(cell, puzzle, known) }
 
   if known.water.is_empty() { return false }
-  lake = flood(known.water.key_at(0), cell => puzzle.grid.has(cell) and not known.land.has(cell))
-  prove every answer: Answer {
-    if solves(answer, puzzle) and agrees(answer, known) {
-      every cell in answer.water { lake.has(cell) }
+  flooded = flood(
+    known.water.key_at(0),
+    next => next != cell and puzzle.grid.has(next) and not known.land.has(next),
+  )
+
+  prove every lake: List<Cell> {
+    if could_be_lake(lake, puzzle, known) and not lake.has(cell) {
+      every water in lake { flooded.has(water) }
     }
   } by {
-    connected_is_undivided(answer.water, cell => lake.has(cell))
+    connected_is_undivided(lake, water => flooded.has(water))
   }
 
-  not known.water.all(cell => lake.has(cell))
+  not known.water.all(water => flooded.has(water))
 }
 
 // Whether no number's island can stretch to this cell. If a number's land is right beside it, then
 // distance isn't what's in the way.
 fn is_out_of_reach(puzzle: Puzzle, known: Known, cell: Cell) -> Bool {
-  claim if result {
-    every answer: Answer {
-      if solves(answer, puzzle) and agrees(answer, known) { not is_land(answer, cell) }
-    }
-  }
+  proved require has_numbers(known, puzzle)
+  claim if result { is_beyond_reach(cell, puzzle, known) }
 
   owners = known_owners(puzzle, known)
   if cell.neighbors().any(next => owners.has(next)) { return false }
   for k in 0..puzzle.clues.size {
+    invariant every done in 0..k {
+      every island: List<Cell> {
+        if could_grow_to(island, done, puzzle, known) { not island.has(cell) }
+      }
+    }
+
     if room_of(k, puzzle, known, owners).has(cell) { return false }
   }
 
   true
 }
 
-// Whether some number has too little room for its island, or some land is out of every number's
-// reach.
-fn is_hemmed_in(puzzle: Puzzle, known: Known) -> Bool {
-  claim if result { is_impossible(puzzle, known) }
+// Whether, as water, the cell would leave some number too little room for its island, or some land
+// out of every number's reach.
+fn is_hemmed_in(puzzle: Puzzle, known: Known, cell: Cell) -> Bool {
+  proved require has_numbers(known, puzzle)
+  claim if result {
+    would_stunt(cell, puzzle, known) or would_strand(cell, puzzle, known)
+  }
 
-  owners = known_owners(puzzle, known)
+  var supposed = copy known
+  supposed.water.add(cell)
+  prove every k in 0..puzzle.clues.size {
+    every island: List<Cell> {
+      if could_grow_to(island, k, puzzle, known) and not island.has(cell) {
+        could_grow_to(island, k, puzzle, supposed)
+      }
+    }
+  }
+
+  owners = known_owners(puzzle, supposed)
   var reached = Set<Cell>()
   for k, clue in puzzle.clues {
-    invariant every answer: Answer {
-      if solves(answer, puzzle) and agrees(answer, known) {
-        every island in answer.islands[..k] {
-          every cell in island { reached.has(cell) }
+    invariant every done in 0..k {
+      every island: List<Cell> {
+        if could_grow_to(island, done, puzzle, supposed) {
+          every land in island { reached.has(land) }
         }
       }
     }
 
-    room = room_of(k, puzzle, known, owners)
-    prove every answer: Answer {
-      if solves(answer, puzzle) and agrees(answer, known) { room.size >= clue.size }
+    room = room_of(k, puzzle, supposed, owners)
+    prove every island: List<Cell> {
+      if could_grow_to(island, k, puzzle, supposed) { island.size <= room.size }
     } by {
-      pigeonhole(answer.islands[k], cell => cell, room.keys())
+      pigeonhole(island, land => land, room.keys())
     }
 
     if room.size < clue.size { return true }
     reached.add_all(room)
   }
 
-  not known.land.all(cell => reached.has(cell))
+  not known.land.all(land => reached.has(land))
+}
+
+// Whatever takes in the land that it touches has both of these cells, or neither.
+spec fn are_joined(a: Cell, b: Cell, known: Known) -> Bool {
+  every island: List<Cell> {
+    if takes_in_land(island, known) { island.has(a) == island.has(b) }
+  }
 }
 
 // Returns the land that's known to be joined to clue k.
 fn piece_of(k: Int, puzzle: Puzzle, known: Known) -> Set<Cell> {
   require 0 <= k < puzzle.clues.size
+  proved require has_numbers(known, puzzle)
   claim result.has(puzzle.clues[k].cell)
-  claim every answer: Answer {
-    if solves(answer, puzzle) and agrees(answer, known) {
-      every cell in result { answer.islands[k].has(cell) }
-    }
-  } by {
-    piece_is_in_its_island(answer, puzzle, k, result.keys())
+  claim every cell in result {
+    known.land.has(cell) and are_joined(cell, puzzle.clues[k].cell, known)
   }
 
-  flood(puzzle.clues[k].cell, cell => known.land.has(cell))
+  piece = flood(puzzle.clues[k].cell, cell => known.land.has(cell))
+  prove every island: List<Cell> {
+    if takes_in_land(island, known) {
+      every cell in piece { island.has(cell) == island.has(puzzle.clues[k].cell) }
+    }
+  } by {
+    connected_is_undivided(piece.keys(), cell => island.has(cell))
+  }
+
+  piece
 }
 
-spec fn owns(answer: Answer, owners: Map<Cell, Int>) -> Bool {
-  every cell, k in owners { 0 <= k < answer.islands.size and answer.islands[k].has(cell) }
+spec fn are_owners(owners: Map<Cell, Int>, puzzle: Puzzle, known: Known) -> Bool {
+  every cell, k in owners {
+    0 <= k < puzzle.clues.size
+      and known.land.has(cell)
+      and are_joined(cell, puzzle.clues[k].cell, known)
+  }
 }
 
 // Returns the position of the clue that each cell is known to be joined to.
 fn known_owners(puzzle: Puzzle, known: Known) -> Map<Cell, Int> {
-  claim every answer: Answer {
-    if solves(answer, puzzle) and agrees(answer, known) { owns(answer, result) }
-  }
+  proved require has_numbers(known, puzzle)
+  claim are_owners(result, puzzle, known)
 
   var owners = Map<Cell, Int>()
   for k in 0..puzzle.clues.size {
@@ -236,37 +277,36 @@ fn known_owners(puzzle: Puzzle, known: Known) -> Map<Cell, Int> {
 // room gains at least one more of the island's cells, until it has them all.
 fn room_of(k: Int, puzzle: Puzzle, known: Known, owners: Map<Cell, Int>) -> Set<Cell> {
   require 0 <= k < puzzle.clues.size
-  claim every answer: Answer {
-    if solves(answer, puzzle) and agrees(answer, known) and owns(answer, owners) {
-      every cell in answer.islands[k] { result.has(cell) }
+  proved require has_numbers(known, puzzle) and are_owners(owners, puzzle, known)
+  claim every island: List<Cell> {
+    if could_grow_to(island, k, puzzle, known) {
+      every cell in island { result.has(cell) }
     }
   }
 
   var room = piece_of(k, puzzle, known), size = room.size
-  prove every answer: Answer {
-    if solves(answer, puzzle) and agrees(answer, known) { overlap(answer.islands[k], room) >= size }
+  prove every island: List<Cell> {
+    if could_grow_to(island, k, puzzle, known) { overlap(island, room) >= size }
   } by {
-    subset_overlaps_fully(answer.islands[k], room)
+    subset_overlaps_fully(island, room)
   }
 
   while size < puzzle.clues[k].size {
     invariant room.has(puzzle.clues[k].cell)
 
-    // Whatever the answer is, the room has at least `size` of its island's cells.
-    invariant every answer: Answer {
-      if solves(answer, puzzle) and agrees(answer, known) and owns(answer, owners) {
-        overlap(answer.islands[k], room) >= size
-      }
+    // However the island grows, the room has at least `size` of its cells, or all of them.
+    invariant every island: List<Cell> {
+      if could_grow_to(island, k, puzzle, known) { overlap(island, room) >= min(size, island.size) }
     }
 
     wider = widened(room, cell => is_open_to(k, cell, puzzle, known, owners))
-    prove every answer: Answer {
-      if solves(answer, puzzle) and agrees(answer, known) and owns(answer, owners) {
-        overlap(answer.islands[k], wider) > size
+    prove every island: List<Cell> {
+      if could_grow_to(island, k, puzzle, known) {
+        overlap(island, wider) >= min(size + 1, island.size)
       }
     } by {
-      island_is_open(answer, puzzle, known, owners, k)
-      widening_gains(answer.islands[k], room, wider)
+      island_is_open(island, k, puzzle, known, owners)
+      widening_gains(island, room, wider)
     }
 
     room = wider

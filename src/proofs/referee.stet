@@ -28,18 +28,54 @@ proof fn piece_is_in_its_island(answer: Answer, puzzle: Puzzle, k: Int, piece: [
   pigeonhole(piece, cell => cell, island)
 }
 
+// Each island of an answer is one that its number could still grow to.
+proof fn islands_could_grow(answer: Answer, puzzle: Puzzle, known: Known) {
+  require solves(answer, puzzle), agrees(answer, known)
+  claim every k, island in answer.islands { could_grow_to(island, k, puzzle, known) }
+}
+
+proof fn overgrown_is_not_land(answer: Answer, puzzle: Puzzle, known: Known, cell: Cell) {
+  require solves(answer, puzzle), agrees(answer, known), would_overgrow(cell, puzzle, known)
+  claim not is_land(answer, cell)
+
+  prove every piece: List<Cell> {
+    if is_land(answer, cell) and is_piece_with(cell, piece, known) {
+      not is_too_much(piece, puzzle)
+    }
+  } by {
+    prove every k, clue in puzzle.clues {
+      if piece.has(clue.cell) {
+        piece.size <= clue.size and not has_other_number(piece, k, puzzle)
+      }
+    } by {
+      piece_is_in_its_island(answer, puzzle, k, piece)
+    }
+  }
+}
+
+// If a reason's words are true, every answer bears out its step.
+proof fn reason_is_sound(answer: Answer, puzzle: Puzzle, known: Known, step: Step) {
+  require solves(answer, puzzle), agrees(answer, known)
+  require puzzle.grid.has(step.cell), reason_holds(step, puzzle, known)
+  claim is_true_of(answer, step.cell, step.reason.makes_land)
+
+  match step.reason {
+    :separation => overgrown_is_not_land(answer, puzzle, known, step.cell)
+    :reach | :island_escape => islands_could_grow(answer, puzzle, known)
+    :water_escape => { prove could_be_lake(answer.water, puzzle, known) }
+    :pool => {}
+  }
+}
+
 proof fn island_is_open(
-  answer: Answer,
+  island: List<Cell>,
+  k: Int,
   puzzle: Puzzle,
   known: Known,
   owners: Map<Cell, Int>,
-  k: Int,
 ) {
-  require solves(answer, puzzle),
-    agrees(answer, known),
-    owns(answer, owners),
-    0 <= k < puzzle.clues.size
-  claim every cell in answer.islands[k] { is_open_to(k, cell, puzzle, known, owners) }
+  require could_grow_to(island, k, puzzle, known), are_owners(owners, puzzle, known)
+  claim every cell in island { is_open_to(k, cell, puzzle, known, owners) }
 }
 
 // How many of the island's cells are in the room.
