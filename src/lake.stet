@@ -9,8 +9,15 @@ pub type Largest = Int where it >= 2
 
 // A finished map that obeys the rules. `numbers` has each spot's number, or 0.
 pub type Lake { chart: Chart, numbers: List<Int>, largest: Largest }
+  claim every number in @numbers { number <= @largest }
+  claim every method { @limits() == (old self).limits() }
+
+// The grid and the largest size that a lake was grown for.
+pub spec fn Lake.limits(self) -> (Grid, Int) { (@chart.grid, @largest) }
 
 pub fn Lake.grow(grid: Grid, largest: Largest, edit rng: Rng) -> Lake {
+  claim result.limits() == (grid, largest)
+
   chart = Chart.filled(grid, :water)
   var lake = Lake { numbers: List.filled(chart.marks.size, 0), chart, largest }
   lake.break_pools(edit rng)
@@ -18,6 +25,8 @@ pub fn Lake.grow(grid: Grid, largest: Largest, edit rng: Rng) -> Lake {
 }
 
 pub fn Lake.puzzle(self) -> Puzzle {
+  claim result.grid == @chart.grid and every clue in result.clues { clue.size <= @largest }
+
   var clues = List<Clue>()
   for spot, size in @numbers {
     if size > 0 { clues.push(Clue { cell: @chart.cell_at(spot), size }) }
@@ -37,7 +46,7 @@ pub type Change =
 pub fn Lake.change(edit self, change: Change, near: Cell, edit rng: Rng) {
   island = @island_near(@chart.spot_of(near), edit rng)
   match change {
-    :move_number => @write_number(island, edit rng)
+    :move_number => @numbers.swap(@numbered_spot(island), island[rng.below(island.size)])
     :stretch => @stretch(island, edit rng)
     :trim => @trim(island, edit rng)
     :regrow => @sink(island)
@@ -47,11 +56,12 @@ pub fn Lake.change(edit self, change: Change, near: Cell, edit rng: Rng) {
 }
 
 fn Lake.stretch(edit self, island: [Int], edit rng: Rng) {
-  if island.size >= @largest { return }
+  numbered = @numbered_spot(island)
+  if @numbers[numbered] >= @largest { return }
   shore = @shuffled_shore(island, edit rng)
   spot = shore.first_where(each => @can_raise(each, island)) else return
   @chart.marks[spot] = :land
-  @add_to_number(island, 1)
+  @numbers[numbered] += 1
 }
 
 // A tip touches just one cell of land, so its island stays whole, and it has water beside it.
@@ -61,7 +71,7 @@ fn Lake.trim(edit self, island: [Int], edit rng: Rng) {
   })
 
   @sink([rng.choice(tips) else return])
-  @add_to_number(island, -1)
+  @numbers[@numbered_spot(island)] -= 1
 }
 
 fn Lake.break_pools(edit self, edit rng: Rng) {
@@ -168,13 +178,14 @@ fn Lake.water_flows_around(self, spot: Int) -> Bool {
 }
 
 fn Lake.write_number(edit self, island: [Int], edit rng: Rng) {
+  proved require island.size <= @largest
+
   for spot in island { @numbers[spot] = 0 }
   @numbers[island[rng.below(island.size)]] = island.size
 }
 
-fn Lake.add_to_number(edit self, island: [Int], amount: Int) {
-  spot = island.first_where(each => @numbers[each] > 0) else panic("every island has a number")
-  @numbers[spot] += amount
+fn Lake.numbered_spot(self, island: [Int]) -> Int {
+  island.first_where(spot => @numbers[spot] > 0) else panic("every island has a number")
 }
 
 fn Lake.sink(edit self, island: [Int]) {

@@ -6,6 +6,7 @@ import ./grid { Grid, Side }
 import ./lake { Largest }
 import ./maker { Recipe, make }
 import ./referee { Verified }
+import ./rules { Puzzle }
 import ./sheets { key_sheet, puzzle_sheet }
 import ./text { puzzle_text }
 
@@ -23,7 +24,38 @@ Options is cli.Cli { out as "-o --out FOLDER" }
 // A seed that's picked for the user is short enough to copy from a printed sheet.
 const picked_seeds = 1_000_000_000
 
+spec fn is_as_asked(puzzle: Puzzle, options: Options) -> Bool {
+  puzzle.grid.width == options.width
+    and puzzle.grid.height == options.height
+    and every clue in puzzle.clues { clue.size <= options.largest }
+}
+
+claim before run(options) {
+  any cli.read<Options>(_, _, _, _, _) returned asked { options == asked }
+}
+
+claim never uses Stdout except [run, cli.read, cli.report]
+
 fn run(options: Options) {
+  // All that's printed is the caption, and a puzzle that the referee accepted and the options fit.
+  claim if succeeds {
+    any make(recipe) returned made {
+      is_as_asked(made.puzzle, options) and io.printed() == printout(recipe, made.puzzle).bytes
+    }
+  }
+
+  // The sheets are drawn from the same one.
+  claim make.calls.size <= 1
+  claim before puzzle_sheet(puzzle, _) {
+    any make(_) returned made { puzzle == made.puzzle }
+  }
+
+  claim before key_sheet(shown, _) {
+    any make(_) returned made { shown == made }
+  }
+
+  claim before make(recipe) { options.seed is none or options.seed == recipe.seed }
+
   recipe = Recipe {
     grid: Grid { width: options.width, height: options.height },
     largest: options.largest,
@@ -34,7 +66,11 @@ fn run(options: Options) {
   if options.out is some(folder) { io.make_folders(folder.path()) }
   made = make(recipe)
   if options.out is some(folder) { save_sheets(made, recipe, folder.path()) }
-  io.write_stdout("{recipe.caption()}\n\n{puzzle_text(made.puzzle)}")
+  io.write_stdout(printout(recipe, made.puzzle))
+}
+
+fn printout(recipe: Recipe, puzzle: Puzzle) -> Text {
+  "{recipe.caption()}\n\n{puzzle_text(puzzle)}"
 }
 
 // The names hold the whole recipe, so one puzzle's sheets never replace another's.

@@ -13,7 +13,11 @@ pub fn Recipe.caption(self) -> Text {
   "{@grid.width} x {@grid.height}, islands up to {@largest}, seed {@seed}"
 }
 
-pub fn make(recipe: Recipe) -> Verified {
+// It uses no clock, file or outside source of chance, so a recipe always gives the same puzzle.
+pub fn make(recipe: Recipe) -> Verified uses nothing {
+  claim result.puzzle.grid == recipe.grid
+  claim every clue in result.puzzle.clues { clue.size <= recipe.largest }
+
   var rng = random.new(recipe.seed)
   var draft = Draft.of(Lake.grow(recipe.grid, recipe.largest, edit rng))
   make_solvable(edit draft, edit rng)
@@ -30,6 +34,8 @@ fn Draft.of(take lake: Lake) -> Draft { Draft { attempt: solve(lake.puzzle()), l
 const changes = [Change.move_number, :move_number, :stretch, :trim, :regrow]
 
 fn changed(lake: Lake, near: Cell, edit rng: Rng) -> Lake {
+  claim result.limits() == lake.limits()
+
   var next = copy lake
   next.change(changes[rng.below(changes.size)], near, edit rng)
   next
@@ -45,6 +51,8 @@ fn slack(edit rng: Rng) -> Int {
 
 // Changes islands where the solver is stuck, until it isn't.
 fn make_solvable(edit draft: Draft, edit rng: Rng) {
+  claim draft.lake.limits() == (old draft).lake.limits()
+
   while rng.choice(draft.attempt.unsettled) is some(stuck) {
     next = Draft.of(changed(draft.lake, stuck, edit rng))
     if next.attempt.unsettled.size <= draft.attempt.unsettled.size + slack(edit rng) {
@@ -69,6 +77,8 @@ fn sizes_appeal(puzzle: Puzzle) -> Int { puzzle.clues.sum(clue => size_appeal(cl
 
 // Makes a solvable puzzle more interesting, by changes that leave it solvable.
 fn polish(edit draft: Draft, edit rng: Rng) {
+  claim draft.lake.limits() == (old draft).lake.limits()
+
   cells = draft.lake.puzzle().grid.cells()
   for _ in 0..polishes_per_cell * cells.size {
     lake = changed(draft.lake, cells[rng.below(cells.size)], edit rng)

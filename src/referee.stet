@@ -55,6 +55,8 @@ spec fn is_true_of(answer: Answer, cell: Cell, says_land: Bool) -> Bool {
 
 // Returns none unless each step is forced by its reason, and the steps end in a finished map.
 pub fn verify(puzzle: Puzzle, steps: [Step]) -> Verified? {
+  claim if result is some(verified) { verified.puzzle == puzzle and verified.steps == steps }
+
   var known = Known { land: Set.of(puzzle.clues.map(clue => clue.cell)), water: Set() }
   for at, step in steps {
     invariant every answer: Answer {
