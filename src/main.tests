@@ -55,6 +55,16 @@ test "a folder that can't be made is reported, and nothing is printed" with scen
   })
 }
 
+test "a sheet that can't be saved is reported, and nothing is printed" with scenarios {
+  name = each("4x4-9-1-puzzle.svg", "4x4-9-1-key.svg")
+  with_tool(() => {
+    write_file("club/{name}/inside", "A folder has the sheet's name.")
+    result = run_command("--width 4 --height 4 --seed 1 --out club")
+    expect result.exit_code == 1 and result.stdout == ""
+    expect result.stderr.contains("islands: ") and not result.stderr.contains("saved club/{name}")
+  })
+}
+
 // A club may keep just the seed of a puzzle, so a change that alters this one should be deliberate.
 test "the README's example" with scenarios {
   expected = """

@@ -20,6 +20,7 @@ mv out first.txt
 expect_exit 0 "$PROGRAM" --seed 1 --out second
 diff first.txt out
 diff -r first second
+test "$(head -n 1 out)" = "10 x 10, islands up to 9, seed 1"
 
 # Another puzzle's sheets go beside those.
 expect_exit 0 "$PROGRAM" --seed 1 --largest 5 --out first
@@ -28,5 +29,6 @@ diff first/10x10-9-1-key.svg second/10x10-9-1-key.svg
 
 expect_exit 2 "$PROGRAM" --width 1
 expect_exit 1 "$PROGRAM" --out first.txt
+expect_exit 1 sh -c '"$PROGRAM" --width 4 --height 4 > /dev/full'
 expect_exit 0 "$PROGRAM" --help
 grep -q usage out
