@@ -17,10 +17,12 @@
 
 ## Other rules that a user would notice
 - A side is at most 65,535, only so that counts can't overflow. Time runs out long before that.
+- The search gives up if any of its random loops takes 1,000 tries for each cell of the grid.
 - `--largest` is a ceiling, not a target. A puzzle's largest island is often smaller.
 - A step settles one cell. The snapshots come after a quarter, a half and three quarters of the
   steps, rounded up.
 - A sheet's name is WIDTHxHEIGHT-LARGEST-SEED, so a run replaces only the sheets of the same recipe.
   The folder is made if it's missing, and each saved name goes to standard error.
 - The puzzle sheet shows its seed, so anyone who has the program can make its key.
-- The exit code is 2 for a bad option, and 1 if the output can't be printed or saved.
+- The exit code is 2 for a bad option, and 1 if the search gives up, or the output can't be printed
+  or saved.

@@ -2,24 +2,37 @@
 import random { Rng }
 import ./chart { Chart, Mark }
 import ./grid { Cell, Grid }
+import ./patience { GaveUp, Patience, most_tries, usual_patience }
 import ./rules { Clue, Puzzle }
 
 // The most cells that an island may have.
 pub type Largest = Int where it >= 2
 
-// A finished map that obeys the rules. `numbers` has each spot's number, or 0.
-pub type Lake { chart: Chart, numbers: List<Int>, largest: Largest }
+// A finished map that obeys the rules, unless a change to it has failed with GaveUp. `numbers` has
+// each spot's number, or 0.
+pub type Lake { chart: Chart, numbers: List<Int>, largest: Largest, most_tries: Int }
   claim every number in @numbers { number <= @largest }
   claim every method { @limits() == (old self).limits() }
 
 // The grid and the largest size that a lake was grown for.
 pub spec fn Lake.limits(self) -> (Grid, Int) { (@chart.grid, @largest) }
 
-pub fn Lake.grow(grid: Grid, largest: Largest, edit rng: Rng) -> Lake {
-  claim result.limits() == (grid, largest)
+pub fn Lake.grow(
+  grid: Grid,
+  largest: Largest,
+  edit rng: Rng,
+  patience: Patience = usual_patience,
+) -> Lake {
+  claim if succeeds { result.limits() == (grid, largest) }
 
   chart = Chart.filled(grid, :water)
-  var lake = Lake { numbers: List.filled(chart.marks.size, 0), chart, largest }
+  var lake = Lake {
+    numbers: List.filled(chart.marks.size, 0),
+    chart,
+    largest,
+    most_tries: most_tries(grid, patience),
+  }
+
   lake.break_pools(edit rng)
   lake
 }
@@ -75,7 +88,7 @@ fn Lake.trim(edit self, island: [Int], edit rng: Rng) {
 }
 
 fn Lake.break_pools(edit self, edit rng: Rng) {
-  loop {
+  for _ in 0..@most_tries {
     var corners = @chart.spots_marked(:water).filter(spot => @is_pool(spot))
     if corners.is_empty() { return }
     rng.shuffle(edit corners)
@@ -86,6 +99,8 @@ fn Lake.break_pools(edit self, edit rng: Rng) {
       }
     }
   }
+
+  fail GaveUp {}
 }
 
 fn Lake.is_pool(self, corner: Int) -> Bool {
@@ -198,11 +213,13 @@ fn Lake.sink(edit self, island: [Int]) {
 // Wanders from a spot until it comes to land, so nearer islands are likelier to be chosen.
 fn Lake.island_near(self, start: Int, edit rng: Rng) -> List<Int> {
   var spot = start
-  loop {
+  for _ in 0..@most_tries {
     next = @chart.neighbors(spot)[rng.below(4)]
     if @chart.marks[next] is not :outside { spot = next }
     if @chart.marks[spot] is :land { return @island_at(spot) }
   }
+
+  fail GaveUp {}
 }
 
 fn Lake.island_at(self, start: Int) -> List<Int> {

@@ -8,6 +8,17 @@ fn Lake.land(self) -> Set<Cell> {
   Set.of(@chart.spots_marked(:land).map(spot => @chart.cell_at(spot)))
 }
 
+test "a lake that runs out of tries gives up" {
+  var rng = random.new(1)
+  grid = Grid { width: 4, height: 4 }
+  expect Lake.grow(grid, 9, edit rng, patience: 0) fails GaveUp {}
+
+  // There's no land for a walk to come to.
+  var lake = Lake.grow(grid, 9, edit rng)
+  lake.sink(lake.chart.spots_marked(:land))
+  expect lake.change(:regrow, Cell { row: 0, column: 0 }, edit rng) fails GaveUp {}
+}
+
 test "a lake obeys the rules when it's grown, and after each change" (
   width: SmallSide,
   height: SmallSide,

@@ -2,6 +2,7 @@
 import random { Rng }
 import ./grid { Cell, Grid }
 import ./lake { Change, Lake, Largest }
+import ./patience { GaveUp, Patience, most_tries, usual_patience }
 import ./referee { Verified, verify }
 import ./rules { Puzzle }
 import ./solver { Attempt, solve }
@@ -14,13 +15,15 @@ pub fn Recipe.caption(self) -> Text {
 }
 
 // It uses no clock, file or outside source of chance, so a recipe always gives the same puzzle.
-pub fn make(recipe: Recipe) -> Verified uses nothing {
-  claim result.puzzle.grid == recipe.grid
-  claim every clue in result.puzzle.clues { clue.size <= recipe.largest }
+pub fn make(recipe: Recipe, patience: Patience = usual_patience) -> Verified uses nothing {
+  claim if succeeds { result.puzzle.grid == recipe.grid }
+  claim if succeeds {
+    every clue in result.puzzle.clues { clue.size <= recipe.largest }
+  }
 
   var rng = random.new(recipe.seed)
-  var draft = Draft.of(Lake.grow(recipe.grid, recipe.largest, edit rng))
-  make_solvable(edit draft, edit rng)
+  var draft = Draft.of(Lake.grow(recipe.grid, recipe.largest, edit rng, patience))
+  make_solvable(edit draft, edit rng, most_tries(recipe.grid, patience))
   polish(edit draft, edit rng)
   verify(draft.lake.puzzle(), draft.attempt.steps) else panic("the solver took an unforced step")
 }
@@ -34,31 +37,37 @@ fn Draft.of(take lake: Lake) -> Draft { Draft { attempt: solve(lake.puzzle()), l
 const changes = [Change.move_number, :move_number, :stretch, :trim, :regrow]
 
 fn changed(lake: Lake, near: Cell, edit rng: Rng) -> Lake {
-  claim result.limits() == lake.limits()
+  claim if succeeds { result.limits() == lake.limits() }
 
   var next = copy lake
   next.change(changes[rng.below(changes.size)], near, edit rng)
   next
 }
 
+// Slack would get this far by chance less than once in 10^17 draws.
+const most_slack = 100
+
 // Returns how much worse a change may make things and still be kept. It's usually little, and now
 // and then enough to back out of a dead end.
 fn slack(edit rng: Rng) -> Int {
   var amount = 0
-  while rng.below(3) > 0 { amount += 1 }
+  while amount < most_slack and rng.below(3) > 0 { amount += 1 }
   amount
 }
 
 // Changes islands where the solver is stuck, until it isn't.
-fn make_solvable(edit draft: Draft, edit rng: Rng) {
+fn make_solvable(edit draft: Draft, edit rng: Rng, tries: Int) {
   claim draft.lake.limits() == (old draft).lake.limits()
 
-  while rng.choice(draft.attempt.unsettled) is some(stuck) {
+  for _ in 0..tries {
+    stuck = rng.choice(draft.attempt.unsettled) else return
     next = Draft.of(changed(draft.lake, stuck, edit rng))
     if next.attempt.unsettled.size <= draft.attempt.unsettled.size + slack(edit rng) {
       draft = next
     }
   }
+
+  if not draft.attempt.unsettled.is_empty() { fail GaveUp {} }
 }
 
 const polishes_per_cell = 40

@@ -33,6 +33,37 @@ test "the seed decides the puzzle" {
   expect make(recipe).puzzle != make(Recipe { ..recipe, seed: 2 }).puzzle
 }
 
+test "with little patience, the search gives up or finds its usual puzzle" {
+  var given_up = 0
+  for seed in 0..20 {
+    recipe = Recipe { grid: Grid { width: 5, height: 5 }, largest: 9, seed: u64(seed) }
+    hurried = make(recipe, patience: 3) catch GaveUp(_) {
+      given_up += 1
+      continue
+    }
+
+    expect hurried.puzzle == make(recipe).puzzle
+  }
+
+  expect 0 < given_up < 20
+}
+
+test "a draft that's still unsolved when the tries run out is given up" {
+  var rng = random.new(1)
+  var draft = Draft.of(Lake.grow(Grid { width: 10, height: 10 }, 9, edit rng))
+  expect make_solvable(edit draft, edit rng, tries: 1) fails GaveUp {}
+}
+
+// The grids are those that needed the most tries for each cell: to be solved, and to lose their
+// pools.
+test "a twentieth of the usual patience is enough" {
+  (width, height, largest) = each((5, 5, 9), (2, 30, 2))
+  for seed in 0..30 {
+    recipe = Recipe { grid: Grid { width, height }, largest, seed: u64(seed) }
+    expect make(recipe, patience: usual_patience / 20) succeeds
+  }
+}
+
 test "polishing gives a puzzle large islands, few 1s and some harder deductions" {
   var large = 0, ones = 0, insights = 0
   for seed in 0..5 {

@@ -1,0 +1,18 @@
+// The limit on the search's random loops, any of which could go on forever with bad enough luck.
+import ./grid { Grid }
+
+// How many times a loop may try, for each cell of the grid.
+pub type Patience = u16
+
+// In a million runs, solving took at most 29 and breaking pools 11, so giving up suggests a bug.
+pub const usual_patience: Patience = 1000
+
+pub fn most_tries(grid: Grid, patience: Patience) -> Int { grid.width * grid.height * patience }
+
+pub data GaveUp {}
+
+pub GaveUp is Shown {
+  fn text(self) -> LogLine {
+    "the search gave up without finding a puzzle, so try another seed"
+  }
+}
