@@ -37,7 +37,13 @@ pub fn Chart.block(self, spot: Int) -> [Int; 4] {
 // Returns the top left corners of the four blocks that this spot is in.
 pub fn Chart.corners_around(self, spot: Int) -> [Int; 4] { @block(spot - @stride() - 1) }
 
+pub spec fn Chart.has_marked(self, spots: [Int], mark: Mark) -> Bool {
+  every spot in spots { 0 <= spot < @marks.size and @marks[spot] == mark }
+}
+
 pub fn Chart.spots_marked(self, mark: Mark) -> List<Int> {
+  claim @has_marked(result, mark)
+
   var spots = List<Int>()
   for spot, each in @marks {
     if each == mark { spots.push(spot) }

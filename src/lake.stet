@@ -172,12 +172,16 @@ fn Lake.can_raise(self, spot: Int, island: [Int]) -> Bool {
 }
 
 fn Lake.water_flows_around(self, spot: Int) -> Bool {
+  claim terminates
+
   sides = @chart.neighbors(spot).filter(next => @chart.marks[next] is :water)
   start = sides.first() else return false
   var seen = List.filled(@chart.marks.size, false), queue: List<Int> = [start], done = 0
   seen[spot] = true
   seen[start] = true
   while not sides.all(side => seen[side]) {
+    decreases seen.count(is_seen => not is_seen) + queue.size - done
+
     if done == queue.size { return false }
     for next in @chart.neighbors(queue[done]) {
       if @chart.marks[next] is :water and not seen[next] {
@@ -223,8 +227,15 @@ fn Lake.island_near(self, start: Int, edit rng: Rng) -> List<Int> {
 }
 
 fn Lake.island_at(self, start: Int) -> List<Int> {
+  claim terminates
+
   var island: List<Int> = [start], done = 0
   while done < island.size {
+    decreases @chart.marks.size + 1 - done
+    invariant island.size > 0 and island.all_distinct(spot => spot)
+    invariant every spot in island[1..] { 0 <= spot < @chart.marks.size }
+
+    proof pigeonhole_in_range(island[1..], spot => spot, 0, @chart.marks.size)
     for next in @chart.neighbors(island[done]) {
       if @chart.marks[next] is :land { island.push_unique(next) }
     }

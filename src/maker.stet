@@ -16,6 +16,7 @@ pub fn Recipe.caption(self) -> Text {
 
 // It uses no clock, file or outside source of chance, so a recipe always gives the same puzzle.
 pub fn make(recipe: Recipe, patience: Patience = usual_patience) -> Verified uses nothing {
+  claim terminates
   claim if succeeds { result.puzzle.grid == recipe.grid }
   claim if succeeds {
     every clue in result.puzzle.clues { clue.size <= recipe.largest }

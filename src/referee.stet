@@ -119,7 +119,7 @@ fn is_forced(puzzle: Puzzle, known: Known, step: Step) -> Bool {
 fn is_overgrown(puzzle: Puzzle, known: Known, cell: Cell) -> Bool {
   claim if result { would_overgrow(cell, puzzle, known) }
 
-  piece = flood(cell, next => known.land.has(next))
+  piece = flood(cell, known.land)
   prove is_piece_with(cell, piece.keys(), known)
   first = puzzle.clues.find_where(clue => piece.has(clue.cell)) else return false
   is_over = piece.size > puzzle.clues[first].size
@@ -146,11 +146,8 @@ fn is_water_parted(puzzle: Puzzle, known: Known, cell: Cell) -> Bool {
   claim if result { would_cut_water(cell, puzzle, known) }
 
   if known.water.is_empty() { return false }
-  flooded = flood(
-    known.water.key_at(0),
-    next => next != cell and puzzle.grid.has(next) and not known.land.has(next),
-  )
-
+  rest = puzzle.grid.cells().filter(other => other != cell and not known.land.has(other))
+  flooded = flood(known.water.key_at(0), Set.of(rest))
   prove every lake: List<Cell> {
     if could_be_lake(lake, puzzle, known) and not lake.has(cell) {
       every water in lake { flooded.has(water) }
@@ -242,7 +239,7 @@ fn piece_of(k: Int, puzzle: Puzzle, known: Known) -> Set<Cell> {
     known.land.has(cell) and are_joined(cell, puzzle.clues[k].cell, known)
   }
 
-  piece = flood(puzzle.clues[k].cell, cell => known.land.has(cell))
+  piece = flood(puzzle.clues[k].cell, known.land)
   prove every island: List<Cell> {
     if takes_in_land(island, known) {
       every cell in piece { island.has(cell) == island.has(puzzle.clues[k].cell) }

@@ -131,41 +131,45 @@ pub fn is_answer(answer: Answer, puzzle: Puzzle) -> Bool {
     and not answer.water.any(corner => corner.block().all(cell => water.has(cell)))
 }
 
-// Lists `start` and all that's joined to it through cells that pass the test, nearest first.
-pub fn flood(start: Cell, is_open: fn(Cell) -> Bool) -> Set<Cell> {
+// Lists `start` and all that's joined to it through open cells, nearest first.
+pub fn flood(start: Cell, open: Set<Cell>) -> Set<Cell> {
+  claim terminates
   claim result.has(start) and is_connected(result.keys())
-  claim every cell in result { cell == start or is_open(cell) }
+  claim every cell in result { cell == start or open.has(cell) }
   claim every cell in result {
     every next: Cell {
-      if share_edge(cell, next) and is_open(next) { result.has(next) }
+      if share_edge(cell, next) and open.has(next) { result.has(next) }
     }
   }
 
   var found = Set<Cell>(), done = 0
   found.add(start)
   while done < found.size {
+    decreases open.size + 1 - done
+    invariant every cell in found { cell == start or open.has(cell) }
     invariant every at in 0..done {
       every next: Cell {
-        if share_edge(found.keys()[at], next) and is_open(next) { found.has(next) }
+        if share_edge(found.keys()[at], next) and open.has(next) { found.has(next) }
       }
     }
 
-    add_neighbors(edit found, found.key_at(done), is_open)
+    proof pigeonhole(found.keys(), cell => cell, open.keys() + [start])
+    add_neighbors(edit found, found.key_at(done), open)
     done += 1
   }
 
   found
 }
 
-fn add_neighbors(edit found: Set<Cell>, cell: Cell, is_open: fn(Cell) -> Bool) {
+fn add_neighbors(edit found: Set<Cell>, cell: Cell, open: Set<Cell>) {
   proved require found.has(cell) and is_connected(found.keys())
   claim is_connected(found.keys()) and (old found).keys().is_prefix_of(found.keys())
   claim every other: Cell {
-    found.has(other) == ((old found).has(other) or (share_edge(cell, other) and is_open(other)))
+    found.has(other) == ((old found).has(other) or (share_edge(cell, other) and open.has(other)))
   }
 
   for next in cell.neighbors() {
-    if is_open(next) {
+    if open.has(next) {
       proof stays_connected(found.keys(), cell, next)
       found.add(next)
     }
@@ -181,12 +185,10 @@ proof fn stays_connected(cells: [Cell], member: Cell, next: Cell) {
 pub fn answer_from(puzzle: Puzzle, land: Set<Cell>) -> Answer? {
   claim if result is some(answer) { solves(answer, puzzle) }
 
-  islands = puzzle.clues.map(clue => flood(clue.cell, cell => land.has(cell)).into_list())
+  islands = puzzle.clues.map(clue => flood(clue.cell, land).into_list())
+  rest = puzzle.grid.cells().filter(cell => not land.has(cell))
   var water = List<Cell>()
-  if puzzle.grid.cells().first_where(cell => not land.has(cell)) is some(start) {
-    water = flood(start, cell => puzzle.grid.has(cell) and not land.has(cell)).into_list()
-  }
-
+  if rest.first() is some(start) { water = flood(start, Set.of(rest)).into_list() }
   answer = Answer { islands, water }
   if is_answer(answer, puzzle) { answer } else { none }
 }

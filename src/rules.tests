@@ -24,8 +24,8 @@ test "an island can't be padded with a repeated cell, a distant one or one outsi
   puzzle = puzzle_drawn("2.. ...")
   corner = Cell { row: 0, column: 0 }
   for extra in [corner, corner.moved(1, 2), corner.moved(-1, 0)] {
-    water =
-      flood(corner.moved(1, 0), cell => puzzle.grid.has(cell) and cell != corner and cell != extra)
+    rest = puzzle.grid.cells().filter(cell => cell != corner and cell != extra)
+    water = flood(corner.moved(1, 0), Set.of(rest))
     expect not is_answer(Answer { islands: [[corner, extra]], water: water.keys() }, puzzle)
   }
 }

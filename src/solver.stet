@@ -11,10 +11,18 @@ pub data Attempt { steps: List<Step>, unsettled: List<Cell>, insights: Int }
 
 // Expects a puzzle that has at least one answer.
 pub fn solve(puzzle: Puzzle) -> Attempt {
+  claim terminates
+
   var solver = Solver.new(puzzle), steps = List<Step>(), insights = 0
   while solver.easiest_deduction() is some(Deduction { reason, spots, is_insight }) {
+    decreases solver.unknowns()
+
+    spec before = solver.unknowns()
     insights += Int(is_insight)
-    for spot in spots {
+    for at, spot in spots {
+      invariant solver.unknowns() <= before
+      invariant solver.unknowns() < before or (at == 0 and solver.chart.has_marked(spots, :unknown))
+
       if solver.chart.marks[spot] is not :unknown { continue }  // It was found twice.
       solver.mark(spot, reason.makes_land)
       steps.push(Step { cell: solver.chart.cell_at(spot), reason })
@@ -58,7 +66,11 @@ fn Solver.new(puzzle: Puzzle) -> Solver {
   Solver { chart, pieces, piece_at, shores_to_check: ids, exits_to_check: ids }
 }
 
+spec fn Solver.unknowns(self) -> Int { @chart.marks.count(mark => mark is :unknown) }
+
 fn Solver.mark(edit self, spot: Int, is_land: Bool) {
+  claim if (old self).chart.has_marked([spot], :unknown) { @unknowns() < (old self).unknowns() }
+
   @chart.marks[spot] = if is_land { :land } else { :water }
   if not is_land {
     @pools_to_check.push(spot)
@@ -96,6 +108,11 @@ fn Solver.pieces_beside(self, spot: Int) -> [Int; 4] {
 // Tries the rules in the order that a person would, and returns all that the first useful one
 // finds.
 fn Solver.easiest_deduction(edit self) -> Deduction? {
+  claim @chart == old @chart
+  claim if result is some(found) {
+    found.spots.size > 0 and @chart.has_marked(found.spots, :unknown)
+  }
+
   separating = @separating_spots()
   if not separating.is_empty() { return Deduction { reason: :separation, spots: separating } }
   pooling = @pooling_spots()
@@ -120,6 +137,8 @@ fn Solver.easiest_deduction(edit self) -> Deduction? {
 }
 
 fn Solver.separating_spots(edit self) -> List<Int> {
+  claim @chart == old @chart and @chart.has_marked(result, :unknown)
+
   var found = List<Int>()
   for id in @shores_to_check {
     for spot in @pieces[id].spots {
@@ -148,6 +167,8 @@ fn Solver.must_separate(self, spot: Int) -> Bool {
 }
 
 fn Solver.pooling_spots(edit self) -> List<Int> {
+  claim @chart == old @chart and @chart.has_marked(result, :unknown)
+
   var found = List<Int>()
   for water in @pools_to_check {
     for corner in @chart.corners_around(water) {
@@ -165,6 +186,8 @@ fn Solver.pooling_spots(edit self) -> List<Int> {
 
 // Returns the one cell that an unfinished piece can grow into, if it has just one.
 fn Solver.only_exit(self, piece: Piece) -> Int? {
+  claim if result is some(exit) { @chart.has_marked([exit], :unknown) }
+
   if piece.number == piece.spots.size { return none }
   var exit: Int? = none
   for spot in piece.spots {
@@ -242,6 +265,8 @@ fn Survey.room(edit self, solver: Solver, id: Int, blocked: Int?) -> List<Int> {
 // Finds the cells that an island can't do without: either it would have too little room, or it
 // couldn't get to some land that no other island can reach.
 fn Survey.bridges(edit self, solver: Solver) -> List<Int> {
+  claim solver.chart.has_marked(result, :unknown)
+
   var bridges = List<Int>()
   for id, piece in solver.pieces {
     number = piece.number else continue

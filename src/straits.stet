@@ -9,11 +9,22 @@ type Visit { spot: Int, earliest: Int, sides_tried: Int = 0, has_water: Bool }
 // These are the articulation points of all that isn't land, found by Hopcroft and Tarjan's method.
 // The search starts in water, so a branch that holds water and has no other way back is enough.
 pub fn straits_of(chart: Chart) -> List<Int> {
+  claim terminates
+  claim chart.has_marked(result, :unknown)
+
   start = chart.marks.find(:water) else return []
   var straits = List<Int>(), visited_at = List.filled(chart.marks.size, 0), clock = 1
   var path: List<Visit> = [Visit { spot: start, earliest: 1, has_water: true }]
   visited_at[start] = 1
   loop {
+    // Each time around, it visits a new spot, or goes back along the path, or tries another side.
+    decreases (
+      visited_at.count(time => time <= 0),
+      path.size,
+      max(4 - path[path.size - 1].sides_tried, 0),
+    )
+    invariant path.size > 0 and clock > 0 and chart.has_marked(straits, :unknown)
+
     edit last = path[path.size - 1]
     if last.sides_tried < 4 {
       next = chart.neighbors(last.spot)[last.sides_tried]
