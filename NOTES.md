@@ -5,6 +5,8 @@
   The solver uses those, and the ban on pools, and never tries a guess to see where it leads.
 - What if no placing of the numbers lets the solver finish? Some maps have none, so the maker may
   also stretch, trim or regrow islands. It does that to make a solvable puzzle more interesting, too.
+- How large may a grid be? The spec sets no limit, but time and memory do. More than 2,500 cells is
+  refused as a bad option. `most_cells` in src/grid.stet sets that.
 
 ## Rules that must always hold
 1. Each island contains one number, and that number is how many cells it has.
@@ -16,7 +18,6 @@
 6. The same options and seed give me the same puzzle again.
 
 ## Other rules that a user would notice
-- A side is at most 65,535, only so that counts can't overflow. Time runs out long before that.
 - The search gives up if any of its random loops takes 1,000 tries for each cell of the grid.
 - `--largest` is a ceiling, not a target. A puzzle's largest island is often smaller.
 - A step settles one cell. The snapshots come after a quarter, a half and three quarters of the

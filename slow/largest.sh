@@ -1,9 +1,10 @@
 #!/bin/sh
-# Checks a 32 by 32 puzzle, which takes about a minute. Set PROGRAM to the built program's full path.
+# Checks some large puzzles, up to the most cells allowed, which takes about twenty minutes. Set
+# PROGRAM to the built program's full path.
 set -eu
 
 checker=$(cd "$(dirname "$0")/../test" && pwd)/read_back.py
 folder=$(mktemp -d)
 trap 'rm -r "$folder"' EXIT
 cd "$folder"
-"$checker" 32x32-9
+"$checker" 32x32-9 50x50-9 2x1250-9 1250x2-2

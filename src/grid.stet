@@ -15,9 +15,12 @@ pub fn Cell.moved(self, down: Int, right: Int) -> Cell {
   Cell { row: @row + down, column: @column + right }
 }
 
-// A narrower grid has no two-by-two block, and so needs no islands. The upper end is only there so
-// that a count of cells can't overflow.
-pub type Side = Int where 2 <= it <= 65_535
+// The most cells that the command accepts. This many can take a quarter of an hour, and the time
+// grows faster than their square.
+pub const most_cells = 2500
+
+// A narrower grid has no two-by-two block, and so needs no islands.
+pub type Side = Int where 2 <= it <= most_cells / 2
 
 pub data Grid { width: Side, height: Side }
 

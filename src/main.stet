@@ -2,7 +2,7 @@
 import cli
 import io
 import markup
-import ./grid { Grid, Side }
+import ./grid { Grid, Side, most_cells }
 import ./lake { Largest }
 import ./maker { Recipe, make }
 import ./referee { Verified }
@@ -17,7 +17,7 @@ data Options {
   largest: Largest = 9,  // the most cells that an island may have
   seed: u64?,            // makes the same puzzle again; without it, one is picked at random
   out: cli.File?,        // also saves the puzzle and its key in this folder, as SVG
-}
+} where width * height <= most_cells, "--width times --height can be at most 2,500"
 
 Options is cli.Cli { out as "-o --out FOLDER" }
 
@@ -34,6 +34,7 @@ claim before run(options) {
   any cli.read<Options>(_, _, _, _, _) returned asked { options == asked }
 }
 
+claim before make(recipe, _) { recipe.grid.width * recipe.grid.height <= 2500 }
 claim never uses Stdout except [run, cli.read, cli.report]
 
 fn run(options: Options) {

@@ -22,12 +22,33 @@ test "the seed that it picks is printed, and makes the same puzzle again" with s
 test "an option that's out of range is refused by name" with scenarios {
   with_tool(() => {
     for arguments in [
-      "--width 1", "--height 0", "--width 65536", "--largest 1", "--seed -1", "--seed x",
+      "--width 1", "--height 0", "--width 1251", "--width 65536", "--largest 1", "--seed -1",
+      "--seed x",
     ] {
       result = run_command(arguments)
       expect result.exit_code == 2 and result.stdout == ""
       expect result.stderr.contains(arguments.cut(' ').0)
     }
+  })
+}
+
+test "a grid of more than 2,500 cells is refused, before any folder is made" with scenarios {
+  (width, height) = each((41, 61), (834, 3), (1250, 1250), (65_535, 65_535))
+  with_tool(() => {
+    result = run_command("--width {width} --height {height} --out club")
+    expect result.exit_code == 2 and result.stdout == "" and result.stderr.contains("--width")
+    write_file("club", "The name is still free.")
+    expect read_file("club") == "The name is still free."
+  })
+}
+
+// A bad folder stops the run after the options are read, and before the long search.
+test "a grid of just 2,500 cells is accepted" with scenarios {
+  (width, height) = each((50, 50), (2, 1250), (1250, 2))
+  with_tool(() => {
+    write_file("taken", "a file")
+    result = run_command("--width {width} --height {height} --out taken")
+    expect result.exit_code == 1 and result.stderr.contains("taken")
   })
 }
 

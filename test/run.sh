@@ -28,6 +28,7 @@ test "$(ls first | wc -l)" -eq 4
 diff first/10x10-9-1-key.svg second/10x10-9-1-key.svg
 
 expect_exit 2 "$PROGRAM" --width 1
+expect_exit 2 "$PROGRAM" --width 65535 --height 65535
 expect_exit 1 "$PROGRAM" --out first.txt
 expect_exit 1 sh -c '"$PROGRAM" --width 4 --height 4 > /dev/full'
 expect_exit 0 "$PROGRAM" --help
