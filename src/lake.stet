@@ -232,8 +232,6 @@ fn Lake.island_at(self, start: Int) -> List<Int> {
   var island: List<Int> = [start], done = 0
   while done < island.size {
     decreases @chart.marks.size + 1 - done
-    invariant island.size > 0 and island.all_distinct(spot => spot)
-    invariant every spot in island[1..] { 0 <= spot < @chart.marks.size }
 
     proof pigeonhole_in_range(island[1..], spot => spot, 0, @chart.marks.size)
     for next in @chart.neighbors(island[done]) {

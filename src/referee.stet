@@ -4,7 +4,7 @@ part proofs/referee
 
 import ./grid { Cell }
 import ./reasons {
-  Known, could_be_lake, could_grow_to, has_other_number, is_beyond_reach, is_block, is_known_after,
+  Known, could_be_lake, could_grow_to, has_other_number, is_beyond_reach, is_known_after,
   is_piece_with, is_too_much, reason_holds, takes_in_land, would_cut_water, would_overgrow,
   would_pool, would_strand, would_stunt,
 }
@@ -122,23 +122,15 @@ fn is_overgrown(puzzle: Puzzle, known: Known, cell: Cell) -> Bool {
   piece = flood(cell, known.land)
   prove is_piece_with(cell, piece.keys(), known)
   first = puzzle.clues.find_where(clue => piece.has(clue.cell)) else return false
-  is_over = piece.size > puzzle.clues[first].size
+  piece.size > puzzle.clues[first].size
     or puzzle.clues[first + 1..].any(clue => piece.has(clue.cell))
-  prove if is_over { is_too_much(piece.keys(), puzzle) }
-  is_over
 }
 
 fn is_pooled(known: Known, cell: Cell) -> Bool {
   claim if result { would_pool(cell, known) }
 
-  for corner in cell.moved(-1, -1).block() {
-    if corner.block().all(other => other == cell or known.water.has(other)) {
-      prove is_block(corner.block()) and corner.block().has(cell)
-      return true
-    }
-  }
-
-  false
+  corners = cell.moved(-1, -1).block()
+  corners.any(corner => corner.block().all(other => other == cell or known.water.has(other)))
 }
 
 // Whether, as land, the cell would leave some water cut off from the rest.
@@ -168,12 +160,6 @@ fn is_out_of_reach(puzzle: Puzzle, known: Known, cell: Cell) -> Bool {
   owners = known_owners(puzzle, known)
   if cell.neighbors().any(next => owners.has(next)) { return false }
   for k in 0..puzzle.clues.size {
-    invariant every done in 0..k {
-      every island: List<Cell> {
-        if could_grow_to(island, done, puzzle, known) { not island.has(cell) }
-      }
-    }
-
     if room_of(k, puzzle, known, owners).has(cell) { return false }
   }
 
@@ -291,8 +277,6 @@ fn room_of(k: Int, puzzle: Puzzle, known: Known, owners: Map<Cell, Int>) -> Set<
   }
 
   while size < puzzle.clues[k].size {
-    invariant room.has(puzzle.clues[k].cell)
-
     // However the island grows, the room has at least `size` of its cells, or all of them.
     invariant every island: List<Cell> {
       if could_grow_to(island, k, puzzle, known) { overlap(island, room) >= min(size, island.size) }

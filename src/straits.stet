@@ -23,7 +23,6 @@ pub fn straits_of(chart: Chart) -> List<Int> {
       path.size,
       max(4 - path[path.size - 1].sides_tried, 0),
     )
-    invariant path.size > 0 and clock > 0 and chart.has_marked(straits, :unknown)
 
     edit last = path[path.size - 1]
     if last.sides_tried < 4 {

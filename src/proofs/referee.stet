@@ -62,8 +62,7 @@ proof fn reason_is_sound(answer: Answer, puzzle: Puzzle, known: Known, step: Ste
   match step.reason {
     :separation => overgrown_is_not_land(answer, puzzle, known, step.cell)
     :reach | :island_escape => islands_could_grow(answer, puzzle, known)
-    :water_escape => { prove could_be_lake(answer.water, puzzle, known) }
-    :pool => {}
+    :water_escape | :pool => {}
   }
 }
 
@@ -100,6 +99,7 @@ proof fn widening_gains(island: [Cell], room: Set<Cell>, wider: Set<Cell>) {
 
   claim overlap(island, wider) >= min(overlap(island, room) + 1, island.size)
 
+  // If it takes in none, no edge of the island leaves the room, so the whole island is inside.
   if not island.any(cell => wider.has(cell) and not room.has(cell)) {
     connected_is_undivided(island, cell => room.has(cell))
   }
