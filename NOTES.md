@@ -16,6 +16,9 @@
    exactly one answer.
 5. The key shows the answer to my puzzle, and no snapshot shows anything that turns out wrong.
 6. The same options and seed give me the same puzzle again.
+7. I can read the key, and what its legend says about a cell's letter is true of that cell.
+8. My puzzle has the width and height that I asked for, and no number above `--largest`.
+9. The search always ends.
 
 ## Other rules that a user would notice
 - The search gives up if any of its random loops takes 1,000 tries for each cell of the grid.
