@@ -52,6 +52,7 @@ test "a draft that's still unsolved when the tries run out is given up" {
   var rng = random.new(1)
   var draft = Draft.of(Lake.grow(Grid { width: 10, height: 10 }, 9, edit rng))
   expect make_solvable(edit draft, edit rng, tries: 1) fails GaveUp {}
+  expect "{GaveUp {}}".ends_with("try another seed")
 }
 
 // The grids are those that needed the most tries for each cell: to be solved, and to lose their
