@@ -1,4 +1,5 @@
 // These tests run the real main on a simulated machine.
+import file_details
 import server/scenarios { CommandResult, read_file, write_file, run_command }
 
 fn with_tool(scene: fn()) { scenarios.run(main, autostart: false, scene) }
@@ -83,6 +84,16 @@ test "a sheet that can't be saved is reported, and nothing is printed" with scen
     result = run_command("--width 4 --height 4 --seed 1 --out club")
     expect result.exit_code == 1 and result.stdout == ""
     expect result.stderr.contains("islands: ") and not result.stderr.contains("saved club/{name}")
+  })
+}
+
+// This grid's search would take far longer than a test may.
+test "a folder that can't be written in is reported before the search" with scenarios {
+  with_tool(() => {
+    io.make_folders("club")
+    file_details.chmod("club", 0o555)
+    result = run_command("--width 50 --height 50 --out club")
+    expect result.exit_code == 1 and result.stdout == "" and result.stderr.contains("denied")
   })
 }
 
