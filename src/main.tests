@@ -97,6 +97,37 @@ test "a folder that can't be written in is reported before the search" with scen
   })
 }
 
+type Obstacle = folder | read_only_file | link
+
+fn Obstacle.put_at(self, path: Path) {
+  match self {
+    :folder => io.make_folders(path)
+    :read_only_file => {
+      io.save(path, "Keep this.")
+      file_details.chmod(path, 0o444)
+    }
+    :link => file_details.make_symlink("../elsewhere", path)
+  }
+}
+
+// A small grid shows which files a run saves. The large one's search would outlast the test.
+test "whatever is in the way of any file is reported before the search" with scenarios {
+  obstacle = each(Obstacle.all)
+  with_tool(() => {
+    expect run_command("--width 2 --height 2 --seed 1 --out small").exit_code == 0
+    names = io.list_names("small").map(name => name.replace("2x2", "50x50"))
+    expect names.size >= 2
+    for name in names {
+      io.make_folders("club")
+      obstacle.put_at("club/{name}")
+      result = run_command("--width 50 --height 50 --seed 1 --out club")
+      expect result.exit_code == 1 and result.stdout == "" and result.stderr.contains(name)
+      expect io.list_names("club") == [name]
+      io.remove_tree("club")
+    }
+  })
+}
+
 // A club may keep just the seed of a puzzle, so a change that alters this one should be deliberate.
 test "the README's example" with scenarios {
   expected = """
