@@ -27,6 +27,7 @@
   steps, rounded up.
 - A sheet's name is WIDTHxHEIGHT-LARGEST-SEED, so a run replaces only the sheets of the same recipe.
   The folder is made if it's missing, and each saved name goes to standard error.
+- A sheet that can't be saved is reported before the search, unless it's for lack of room.
 - The puzzle sheet shows its seed, so anyone who has the program can make its key.
 - The exit code is 2 for a bad option, and 1 if the search gives up, or the output can't be printed
   or saved.

@@ -64,7 +64,7 @@ fn run(options: Options) {
   }
 
   // This comes first, so that nobody waits through a long search to learn of a bad folder.
-  if options.out is some(folder) { io.make_folders(folder.path()) }
+  if options.out is some(folder) { prepare_folder(folder.path(), recipe) }
   made = make(recipe)
   if options.out is some(folder) { save_sheets(made, recipe, folder.path()) }
   io.write_stdout(printout(recipe, made.puzzle))
@@ -74,16 +74,32 @@ fn printout(recipe: Recipe, puzzle: Puzzle) -> Text {
   "{recipe.caption()}\n\n{puzzle_text(puzzle)}"
 }
 
+type Sheet = puzzle | key
+
 // The names hold the whole recipe, so one puzzle's sheets never replace another's.
-fn save_sheets(made: Verified, recipe: Recipe, folder: Path) {
-  stem = "{recipe.grid.width}x{recipe.grid.height}-{recipe.largest}-{recipe.seed}"
-  save(folder, "{stem}-puzzle.svg", puzzle_sheet(made.puzzle, recipe.caption()))
-  save(folder, "{stem}-key.svg", key_sheet(made, recipe.caption()))
+fn Sheet.path_in(self, folder: Path, recipe: Recipe) -> Path {
+  name = "{recipe.grid.width}x{recipe.grid.height}-{recipe.largest}-{recipe.seed}-{@name}.svg"
+  "{folder}/{name}"
 }
 
-fn save(folder: Path, name: Str, sheet: Html) {
-  path: Path = "{folder}/{name}"
-  io.save(path, sheet.text())
+type CalledOff {}
+
+// Makes the folder, and fails if a sheet couldn't be saved there. A save that's called off before
+// it writes anything meets the same refusals as a real one, and leaves any old file as it was.
+fn prepare_folder(folder: Path, recipe: Recipe) {
+  io.make_folders(folder)
+  for sheet in Sheet.all {
+    io.save_with(sheet.path_in(folder, recipe), _ => fail CalledOff {}) catch CalledOff(_) {}
+  }
+}
+
+fn save_sheets(made: Verified, recipe: Recipe, folder: Path) {
+  save(Sheet.puzzle.path_in(folder, recipe), puzzle_sheet(made.puzzle, recipe.caption()))
+  save(Sheet.key.path_in(folder, recipe), key_sheet(made, recipe.caption()))
+}
+
+fn save(path: Path, picture: Html) {
+  io.save(path, picture.text())
   io.print_error("saved {path}")
 }
 

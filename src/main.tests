@@ -1,6 +1,6 @@
 // These tests run the real main on a simulated machine.
 import file_details
-import server/scenarios { CommandResult, read_file, write_file, run_command }
+import server/scenarios { CommandResult, main_host, read_file, write_file, run_command }
 
 fn with_tool(scene: fn()) { scenarios.run(main, autostart: false, scene) }
 
@@ -84,6 +84,20 @@ test "a sheet that can't be saved is reported, and nothing is printed" with scen
     result = run_command("--width 4 --height 4 --seed 1 --out club")
     expect result.exit_code == 1 and result.stdout == ""
     expect result.stderr.contains("islands: ") and not result.stderr.contains("saved club/{name}")
+  })
+}
+
+// There's room to begin a save, so this isn't found until the puzzle has been made.
+test "a disk that fills up is reported, and a sheet that's already there is kept whole"
+    with scenarios {
+  room = each(0, 2000)
+  with_tool(() => {
+    write_file("club/4x4-9-1-key.svg", "An old key.")
+    main_host().edit_disk(disk => disk.free_bytes = room)
+    result = run_command("--width 4 --height 4 --seed 1 --out club")
+    expect result.exit_code == 1 and result.stdout == "" and result.stderr.contains("islands: ")
+    expect not result.stderr.contains("saved club/4x4-9-1-key.svg")
+    expect read_file("club/4x4-9-1-key.svg") == "An old key."
   })
 }
 
