@@ -35,7 +35,11 @@ claim before run(options) {
 }
 
 claim before make(recipe, _) { recipe.grid.width * recipe.grid.height <= 2500 }
+
+// Puzzles are made, printed and saved only in `run`, so nothing gets around its claims.
+claim never uses make except [run]
 claim never uses Stdout except [run, cli.read, cli.report]
+claim never uses files except [run]
 
 fn run(options: Options) {
   // All that's printed is the caption, and a puzzle that the referee accepted and the options fit.
@@ -104,6 +108,10 @@ fn save(path: Path, picture: Html) {
 }
 
 fn main() -> u8 {
+  // Apart from --help, an exit code of 0 means that there was just one run, and it succeeded.
+  claim run.calls.size <= 1
+  claim if result == 0 { cli.read failed _ or run returned _ }
+
   options = cli.read<Options>("islands") catch e { return cli.report(e) }
   run(options) catch e { return io.report(1, "islands: {e}") }
   0
