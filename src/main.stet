@@ -49,17 +49,27 @@ fn run(options: Options) {
     }
   }
 
-  // The sheets are drawn from the same one.
+  // There's one search. Its recipe, which the captions and the names show, is the one asked for.
   claim make.calls.size <= 1
-  claim before puzzle_sheet(puzzle, _) {
-    any make(_) returned made { puzzle == made.puzzle }
+  claim before make(recipe) {
+    recipe.largest == options.largest and (options.seed is none or options.seed == recipe.seed)
   }
 
-  claim before key_sheet(shown, _) {
-    any make(_) returned made { shown == made }
+  // With --out, both sheets are saved. They're drawn from that puzzle, and only one is the key.
+  claim never uses files except [prepare_folder, save]
+  claim before save(sheet, _, named_for, picture) {
+    any make(recipe) returned made {
+      named_for == recipe
+        and picture == match sheet {
+          :puzzle => puzzle_sheet(made.puzzle, recipe.caption())
+          :key => key_sheet(made, recipe.caption())
+        }
+    }
   }
 
-  claim before make(recipe) { options.seed is none or options.seed == recipe.seed }
+  claim if succeeds and options.out is not none {
+    save(sheet: :puzzle) returned _ and save(sheet: :key) returned _
+  }
 
   recipe = Recipe {
     grid: Grid { width: options.width, height: options.height },
@@ -98,11 +108,16 @@ fn prepare_folder(folder: Path, recipe: Recipe) {
 }
 
 fn save_sheets(made: Verified, recipe: Recipe, folder: Path) {
-  save(Sheet.puzzle.path_in(folder, recipe), puzzle_sheet(made.puzzle, recipe.caption()))
-  save(Sheet.key.path_in(folder, recipe), key_sheet(made, recipe.caption()))
+  save(:puzzle, folder, recipe, puzzle_sheet(made.puzzle, recipe.caption()))
+  save(:key, folder, recipe, key_sheet(made, recipe.caption()))
 }
 
-fn save(path: Path, picture: Html) {
+fn save(sheet: Sheet, folder: Path, recipe: Recipe, picture: Html) {
+  claim if succeeds {
+    io.save(sheet.path_in(folder, recipe), picture.text().bytes) returned _
+  }
+
+  path = sheet.path_in(folder, recipe)
   io.save(path, picture.text())
   io.print_error("saved {path}")
 }
