@@ -160,3 +160,15 @@ test "the README's example" with scenarios {
     expect run_command("--width 7 --height 7 --seed 1") == CommandResult { stdout: expected }
   })
 }
+
+// So should one that only alters the puzzles of long seeds, or of other values of --largest.
+test "other recipes give the puzzles that they used to" with scenarios {
+  with_tool(() => {
+    wide = run_command("--width 12 --height 3 --largest 20 --seed 18446744073709551615")
+    expect wide.stdout.lines()[2..]
+      == [". 5 . . . . . . 3 . . 4", ". . . . . . . . . . . .", ". . 3 . 2 . . . 3 . . ."]
+
+    small = run_command("--width 5 --height 4 --largest 2 --seed 999999999")
+    expect small.stdout.lines()[2..] == [". . . . .", "1 . 2 . .", ". . . . .", "2 . . 2 ."]
+  })
+}
