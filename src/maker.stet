@@ -32,7 +32,7 @@ pub fn make(recipe: Recipe, patience: Patience = usual_patience) -> Verified use
 // A lake, and how far the solver gets with its numbers.
 type Draft { lake: Lake, attempt: Attempt }
 
-fn Draft.of(take lake: Lake) -> Draft { Draft { attempt: solve(lake.puzzle()), lake } }
+fn Draft.of(take lake: Lake) -> Draft { Draft { attempt: solve(lake.puzzle(), :medium), lake } }
 
 // Moving a number is the commonest change, but some maps can't be solved wherever their numbers go.
 const changes = [Change.move_number, :move_number, :stretch, :trim, :regrow]

@@ -72,7 +72,7 @@ test "polishing gives a puzzle large islands, few 1s and some harder deductions"
       make(Recipe { grid: Grid { width: 10, height: 10 }, largest: 9, seed: u64(seed) }).puzzle
     large += puzzle.clues.count(clue => clue.size >= 6)
     ones += puzzle.clues.count(clue => clue.size == 1)
-    insights += solve(puzzle).insights
+    insights += solve(puzzle, :medium).insights
   }
 
   expect large >= 5 and ones <= 10 and insights >= 25

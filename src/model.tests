@@ -27,7 +27,7 @@ pub fn puzzle_drawn(drawing: Str) -> Puzzle {
   Puzzle { grid: Grid { width: lines[0].size, height: lines.size }, clues }
 }
 
-fn every_cell(grid: Grid) -> List<Cell> {
+pub fn every_cell(grid: Grid) -> List<Cell> {
   List.filled_by(grid.width * grid.height, at => Cell {
     row: at / grid.width,
     column: at % grid.width,

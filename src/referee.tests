@@ -34,7 +34,7 @@ test "reach is refused for a cell that's water for some other reason" {
 
 test "a solve is refused if a step is missing, repeated, outside the grid or wrongly explained" {
   puzzle = puzzle_drawn("2..1 .... 1..2")
-  steps = solve(puzzle).steps
+  steps = solve(puzzle, :medium).steps
   expect verify(puzzle, steps) is not none
   expect verify(puzzle, steps[..steps.size - 1]) is none
   expect verify(puzzle, steps + [steps[0]]) is none
@@ -60,7 +60,7 @@ test "the solver takes only forced steps, and misses no separation, reach, pool 
 ) {
   var rng = random.new(seed)
   puzzle = Lake.grow(Grid { width, height }, rng.between(2, 9), edit rng).puzzle()
-  attempt = solve(puzzle)
+  attempt = solve(puzzle, :medium)
   var known = Known { land: Set.of(puzzle.clues.map(clue => clue.cell)), water: Set() }
   for step in attempt.steps {
     expect is_forced(puzzle, known, step)

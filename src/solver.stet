@@ -1,24 +1,27 @@
 // Settles cells by deduction, from the numbers alone. It never tries a guess.
 import ./chart { Chart }
 import ./grid { Cell }
+import ./levels { Grade, Level }
 import ./rules { Puzzle }
 import ./steps { Reason, Step }
 import ./straits { straits_of }
 
 // The solver has finished if no cell is unsettled. An *insight* is a time when it could only go on
-// by working out how far the islands can stretch, which is the hardest thing that it does.
-pub data Attempt { steps: List<Step>, unsettled: List<Cell>, insights: Int }
+// by working out how far the islands can stretch. The grade is that of the steps that it took.
+pub data Attempt { steps: List<Step>, unsettled: List<Cell>, insights: Int, grade: Grade }
 
-// Expects a puzzle that has at least one answer.
-pub fn solve(puzzle: Puzzle) -> Attempt {
+// Uses this level's reasons, and each level's only where those below it are stuck. Expects a puzzle
+// that has at least one answer.
+pub fn solve(puzzle: Puzzle, level: Level) -> Attempt {
   claim terminates
 
-  var solver = Solver.new(puzzle), steps = List<Step>(), insights = 0
-  while solver.easiest_deduction() is some(Deduction { reason, spots, is_insight }) {
+  var solver = Solver.new(puzzle), steps = List<Step>(), insights = 0, grade = Grade {}
+  while solver.easiest_deduction(level) is some(Deduction { reason, spots, is_insight, stall }) {
     decreases solver.unknowns()
 
     spec before = solver.unknowns()
     insights += Int(is_insight)
+    if stall is some(needed) { grade.note_stall(needed) }
     for at, spot in spots {
       invariant solver.unknowns() <= before
       invariant solver.unknowns() < before or (at == 0 and solver.chart.has_marked(spots, :unknown))
@@ -30,10 +33,11 @@ pub fn solve(puzzle: Puzzle) -> Attempt {
   }
 
   unsettled = solver.chart.spots_marked(:unknown).map(spot => solver.chart.cell_at(spot))
-  Attempt { steps, unsettled, insights }
+  Attempt { steps, unsettled, insights, grade }
 }
 
-type Deduction { reason: Reason, spots: List<Int>, is_insight: Bool = false }
+// `stall` is the level that it takes, if that's above easy.
+type Deduction { reason: Reason, spots: List<Int>, is_insight: Bool = false, stall: Level? = none }
 
 // Land that's known to be connected. It's a *stray* until it's joined to a number.
 type Piece { spots: List<Int>, number: Int? }
@@ -107,7 +111,7 @@ fn Solver.pieces_beside(self, spot: Int) -> [Int; 4] {
 
 // Tries the rules in the order that a person would, and returns all that the first useful one
 // finds.
-fn Solver.easiest_deduction(edit self) -> Deduction? {
+fn Solver.easiest_deduction(edit self, level: Level) -> Deduction? {
   claim @chart == old @chart
   claim if result is some(found) {
     found.spots.size > 0 and @chart.has_marked(found.spots, :unknown)
@@ -128,9 +132,10 @@ fn Solver.easiest_deduction(edit self) -> Deduction? {
     return Deduction { reason: :reach, spots: distant, is_insight: true }
   }
 
+  if level is :easy { return none }
   bridges = survey.bridges(self)
   if not bridges.is_empty() {
-    return Deduction { reason: :island_escape, spots: bridges, is_insight: true }
+    return Deduction { reason: :island_escape, spots: bridges, is_insight: true, stall: :medium }
   }
 
   none

@@ -1,12 +1,14 @@
 import random
 import ./grid { Grid }
 import ./lake { Lake }
+import ./level_model { Position, model_grade }
+import ./maker { Recipe, make }
 import ./model { all_answers, cells_drawn, puzzle_drawn }
 
 // Draws the solver's marks, as the model's drawings are.
 fn solved(drawing: Str) -> Text {
   var rows = drawing.words().map(row => copy row.bytes)
-  for step in solve(puzzle_drawn(drawing)).steps {
+  for step in solve(puzzle_drawn(drawing), :medium).steps {
     rows[step.cell.row][step.cell.column] = if step.reason.makes_land { 'o' } else { '#' }
   }
 
@@ -14,7 +16,8 @@ fn solved(drawing: Str) -> Text {
 }
 
 fn reason_at(drawing: Str, row: Int, column: Int) -> Reason? {
-  solve(puzzle_drawn(drawing)).steps.first_where(step => step.cell == Cell { row, column })?.reason
+  solve(puzzle_drawn(drawing), :medium).steps
+    .first_where(step => step.cell == Cell { row, column })?.reason
 }
 
 test "water separates two numbers, and surrounds a finished island" {
@@ -75,7 +78,7 @@ test "each step holds in every answer, and each cell is settled once or left" (
 ) {
   var rng = random.new(seed)
   puzzle = Lake.grow(Grid { width, height }, 5, edit rng).puzzle()
-  attempt = solve(puzzle)
+  attempt = solve(puzzle, :medium)
   answers = all_answers(puzzle)
   expect answers.size > 0
   for land in answers {
@@ -85,4 +88,43 @@ test "each step holds in every answer, and each cell is settled once or left" (
   cells =
     attempt.steps.map(step => step.cell) + attempt.unsettled + puzzle.clues.map(clue => clue.cell)
   expect cells.size == width * height and Set.of(cells) == Set.of(puzzle.grid.cells())
+}
+
+const easy_puzzle = ".5.... .....4 ...... .2.2.. 3..... ......"
+const medium_puzzle = "....... ..4.... ....... ....2.. ......3 6....4. ......."
+
+test "a puzzle's grade is the lowest level that finishes it" {
+  for (drawing, words) in [(easy_puzzle, "easy, 0 stalls"), (medium_puzzle, "medium, 1 stall")] {
+    puzzle = puzzle_drawn(drawing)
+    attempt = solve(puzzle, :medium)
+    expect attempt.grade.words() == words and model_grade(puzzle) == attempt.grade
+    for level in Level.all {
+      expect solve(puzzle, level).unsettled.is_empty() == (Int(level) >= Int(attempt.grade.level))
+    }
+  }
+}
+
+type SmallSide = Int where 2 <= it <= 6
+
+test "each level gets stuck just where the model does" (
+  width: SmallSide,
+  height: SmallSide,
+  level: Level,
+  seed: u32,
+) {
+  var rng = random.new(seed)
+  puzzle = Lake.grow(Grid { width, height }, 9, edit rng).puzzle()
+  expect solve(puzzle, level).unsettled == Position.start(puzzle).when_stuck(level).unsettled()
+}
+
+test "the level and the stalls are the model's" {
+  var grades = Set<Grade>()
+  for seed in 0..20 {
+    puzzle = make(Recipe { grid: Grid { width: 6, height: 6 }, largest: 9, seed: u64(seed) }).puzzle
+    grade = solve(puzzle, :medium).grade
+    expect model_grade(puzzle) == grade
+    grades.add(grade)
+  }
+
+  expect grades.size >= 3
 }
