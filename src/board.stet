@@ -25,6 +25,7 @@ pub table letter(reason: Reason) -> Str {
   :water_escape  => "w"
   :island_escape => "i"
   :pool          => "p"
+  :coast         => "c"
 }
 
 // Shows a solve in progress. The earlier steps are pale, and the latest show their reasons.

@@ -87,9 +87,33 @@ fn Position.is_bridge(self, cell: Cell) -> Bool {
   false
 }
 
+// Lists the ways to finish a number's island, some of them more than once.
+fn Position.ways(self, clue: Clue) -> List<List<Cell>> {
+  dry = @land + @unsettled()
+  var ways: List<List<Cell>> = [@land_of(clue)]
+  for _ in @land_of(clue).size..clue.size {
+    ways = ways.flat_map(way => {
+      dry.filter(cell => not way.has(cell) and touches(way, cell)).map(cell => way + [cell])
+    })
+  }
+
+  ways.filter(way => {
+    @puzzle.clues.count(each => way.has(each.cell)) == 1
+      and @land.all(cell => way.has(cell) or not touches(way, cell))
+  })
+}
+
+pub fn Position.coasts(self) -> List<Cell> {
+  @puzzle.clues.filter(clue => clue.size - @land_of(clue).size <= 3).flat_map(clue => {
+    ways = @ways(clue)
+    @unsettled().filter(cell => ways.all(way => touches(way, cell) and not way.has(cell)))
+  })
+}
+
 // The cells that a level's reasons give just now, and whether each is land.
 fn Position.given(self, level: Level) -> List<(Cell, Bool)> {
   (reached, exits) = (@rooms().join([]), @only_exits())
+  coasts = if level is :hard { @coasts() } else { [] }
   @unsettled().filter_map(cell => {
     (as_land, as_water) = (@supposing(cell, true), @supposing(cell, false))
     if as_land.has_overgrown_island() or as_land.has_parted_water() or not reached.has(cell) {
@@ -101,6 +125,7 @@ fn Position.given(self, level: Level) -> List<(Cell, Bool)> {
     }
 
     if level is not :easy and @is_bridge(cell) { return (cell, true) }
+    if coasts.has(cell) { return (cell, false) }
     none
   })
 }

@@ -1,7 +1,7 @@
 // What each reason in the key's legend means. These definitions look only at the numbers and the
 // cells that are settled so far, and never at an answer, so a step that meets one isn't a guess.
 import ./grid { Cell }
-import ./rules { Puzzle, is_connected, share_edge }
+import ./rules { Clue, Puzzle, is_connected, share_edge }
 import ./steps { Step }
 
 // The cells that have been settled. A number's cell is land from the start.
@@ -33,6 +33,7 @@ pub spec fn reason_holds(step: Step, puzzle: Puzzle, known: Known) -> Bool {
     :island_escape =>
       would_stunt(step.cell, puzzle, known) or would_strand(step.cell, puzzle, known)
     :pool => would_pool(step.cell, known)
+    :coast => is_on_coast(step.cell, puzzle, known)
   }
 }
 
@@ -142,4 +143,28 @@ pub spec fn is_block(cells: [Cell; 4]) -> Bool {
   every at, cell in cells {
     cell.row == cells[0].row + at / 2 and cell.column == cells[0].column + at % 2
   }
+}
+
+// "An island lacks 3 cells at most, and every way to finish it borders this cell."
+pub spec fn is_on_coast(cell: Cell, puzzle: Puzzle, known: Known) -> Bool {
+  any k, clue in puzzle.clues {
+    is_nearly_finished(clue, known) and every way: List<Cell> {
+      if is_way(way, k, puzzle, known) { borders(way, cell) }
+    }
+  }
+}
+
+pub spec fn is_nearly_finished(clue: Clue, known: Known) -> Bool {
+  any piece: List<Cell> {
+    is_piece_with(clue.cell, piece, known) and piece.size + 3 >= clue.size
+  }
+}
+
+// Whether these cells are a way to finish clue k's island.
+pub spec fn is_way(cells: [Cell], k: Int, puzzle: Puzzle, known: Known) -> Bool {
+  could_grow_to(cells, k, puzzle, known) and cells.size == puzzle.clues[k].size
+}
+
+pub spec fn borders(island: [Cell], cell: Cell) -> Bool {
+  not island.has(cell) and any land in island { share_edge(land, cell) }
 }

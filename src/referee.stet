@@ -4,9 +4,9 @@ part proofs/referee
 
 import ./grid { Cell }
 import ./reasons {
-  Known, could_be_lake, could_grow_to, has_other_number, is_beyond_reach, is_known_after,
-  is_piece_with, is_too_much, reason_holds, takes_in_land, would_cut_water, would_overgrow,
-  would_pool, would_strand, would_stunt,
+  Known, borders, is_on_coast, is_nearly_finished, is_way, could_be_lake, could_grow_to,
+  has_other_number, is_beyond_reach, is_known_after, is_piece_with, is_too_much, reason_holds,
+  takes_in_land, would_cut_water, would_overgrow, would_pool, would_strand, would_stunt,
 }
 import ./rules {
   Answer, Puzzle, answer_from, flood, has_pool, is_connected, is_land, share_edge, solves,
@@ -102,6 +102,7 @@ fn is_forced(puzzle: Puzzle, known: Known, step: Step) -> Bool {
     :water_escape => is_water_parted(puzzle, known, step.cell)
     :island_escape => is_hemmed_in(puzzle, known, step.cell)
     :pool => is_pooled(known, step.cell)
+    :coast => is_skirted(puzzle, known, step.cell)
   }
 
   prove every answer: Answer {
@@ -207,6 +208,65 @@ fn is_hemmed_in(puzzle: Puzzle, known: Known, cell: Cell) -> Bool {
   }
 
   not known.land.all(land => reached.has(land))
+}
+
+// Whether some number lacks three cells at most, and every way to finish its island borders this
+// cell.
+fn is_skirted(puzzle: Puzzle, known: Known, cell: Cell) -> Bool {
+  proved require has_numbers(known, puzzle)
+  claim if result { is_on_coast(cell, puzzle, known) }
+
+  owners = known_owners(puzzle, known)
+  for k, clue in puzzle.clues {
+    piece = piece_of(k, puzzle, known)
+    if piece.size + 3 >= clue.size and always_borders(cell, piece, k, puzzle, known, owners) {
+      return true
+    }
+  }
+
+  false
+}
+
+// Whether every way to finish island k that includes `start` borders the cell.
+fn always_borders(
+  cell: Cell,
+  start: Set<Cell>,
+  k: Int,
+  puzzle: Puzzle,
+  known: Known,
+  owners: Map<Cell, Int>,
+) -> Bool {
+  require 0 <= k < puzzle.clues.size
+  proved require are_owners(owners, puzzle, known) and start.has(puzzle.clues[k].cell)
+  decreases max(puzzle.clues[k].size - start.size, 0)
+  claim if result {
+    every way: List<Cell> {
+      if is_way(way, k, puzzle, known) and includes(way, start) { borders(way, cell) }
+    }
+  }
+
+  if start.size >= puzzle.clues[k].size {
+    leaves_out_land = start.any(land => {
+      land.neighbors().any(next => known.land.has(next) and not start.has(next))
+    })
+
+    return leaves_out_land
+      or (not start.has(cell) and cell.neighbors().any(next => start.has(next)))
+  }
+
+  wider = widened(start, next => is_open_to(k, next, puzzle, known, owners))
+  for next in wider {
+    if start.has(next) { continue }
+    var grown = copy start
+    grown.add(next)
+    if not always_borders(cell, grown, k, puzzle, known, owners) { return false }
+  }
+
+  true
+}
+
+spec fn includes(island: [Cell], cells: Set<Cell>) -> Bool {
+  every cell in cells { island.has(cell) }
 }
 
 // Whatever takes in the land that it touches has both of these cells, or neither.

@@ -1,6 +1,7 @@
 import random
 import ./grid { Grid }
 import ./lake { Lake }
+import ./levels { Level }
 import ./model { cells_drawn, land_drawn, puzzle_drawn }
 import ./solver { solve }
 
@@ -24,6 +25,9 @@ test "each reason is accepted where it holds, and refused where it just fails to
   expect forces(:island_escape, ".3? ##.") and not forces(:island_escape, ".2? ##.")
   expect forces(:island_escape, "4?o ...") and not forces(:island_escape, "5?o ...")
   expect forces(:pool, "##. #?3") and not forces(:pool, "#.. #?3")
+  expect forces(:coast, "2.. .?.") and not forces(:coast, ".2. ?..")
+  expect forces(:coast, "4...? #####") and not forces(:coast, "5....? ######")
+  expect forces(:coast, "3.o ?#. ##.") and not forces(:coast, "3.. ?#. #..")
 }
 
 test "reach is refused for a cell that's water for some other reason" {
@@ -53,14 +57,15 @@ test "a lucky guess is refused, whatever reasons are given for it" {
 
 type SmallSide = Int where 2 <= it <= 8
 
-test "the solver takes only forced steps, and misses no separation, reach, pool or water's route" (
+test "the solver takes only forced steps, and misses none but an island's escape" (
   width: SmallSide,
   height: SmallSide,
+  level: Level,
   seed: u32,
 ) {
   var rng = random.new(seed)
   puzzle = Lake.grow(Grid { width, height }, rng.between(2, 9), edit rng).puzzle()
-  attempt = solve(puzzle, :medium)
+  attempt = solve(puzzle, level)
   var known = Known { land: Set.of(puzzle.clues.map(clue => clue.cell)), water: Set() }
   for step in attempt.steps {
     expect is_forced(puzzle, known, step)
@@ -70,6 +75,10 @@ test "the solver takes only forced steps, and misses no separation, reach, pool 
   expect (verify(puzzle, attempt.steps) is not none) == attempt.unsettled.is_empty()
   for cell in attempt.unsettled {
     for reason in [Reason.separation, :reach, :water_escape, :pool] {
+      expect not is_forced(puzzle, known, Step { cell, reason })
+    }
+
+    for reason in Reason.all.filter(each => each.is_hard and level is :hard) {
       expect not is_forced(puzzle, known, Step { cell, reason })
     }
   }

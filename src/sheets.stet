@@ -40,6 +40,7 @@ table explanation(reason: Reason) -> Str {
   :water_escape  => "Water's escape: as land, it would cut the water in two."
   :island_escape => "Island's escape: as water, it would leave an island too small, or without a number."
   :pool          => "Pool: as water, it would complete a two-by-two block."
+  :coast         => "Coast: an island lacks 3 cells at most, and every way to finish it borders this cell."
 }
 
 type Panel { heading: Text, board: Html }
@@ -92,7 +93,8 @@ pub fn key_sheet(made: Verified, caption: Str) -> Html {
     )
   )
   var y = legend_top + 14
-  for reason in Reason.all {
+  is_hard = made.steps.any(step => step.reason.is_hard)
+  for reason in Reason.all.filter(each => is_hard or not each.is_hard) {
     parts.push(placed((width - legend_width) / 2, y, legend_line(reason)))
     y += cell_size
   }

@@ -3,7 +3,9 @@ import ./grid { Grid }
 import ./maker { Recipe, make }
 import ./model { obeys_rules, puzzle_drawn }
 import ./picture { Area, Color, Picture, picture_of }
+import ./referee { verify }
 import ./rules { Clue }
+import ./solver { solve }
 
 fn attribute(element: Str, name: Str) -> Str {
   (_, some(rest)) = element.cut_text(" {name}=\"") else panic("no {name} in {element}")
@@ -107,6 +109,13 @@ fn made_for(width: Int, height: Int, seed: u64) -> Verified {
   make(Recipe { grid: Grid { width, height }, largest: 9, seed })
 }
 
+fn solved(drawing: Str) -> Verified {
+  puzzle = puzzle_drawn(drawing)
+  verify(puzzle, solve(puzzle, :hard).steps) else panic("{drawing} wasn't solved")
+}
+
+const hard_puzzle = "....2 4.... ..... ..2.."
+
 test "on both sheets, everything is on the page, stands out, and is clear of the rest" {
   (width, height) = each((2, 2), (2, 12), (18, 2), (7, 6))
   made = made_for(width, height, 1)
@@ -181,6 +190,7 @@ table legend_for(reason: Reason) -> (Str, Ground, Str) {
   :water_escape  => ("w", :water, "Water's escape: as land, it would cut the water in two.")
   :island_escape => ("i", :land, "Island's escape: as water, it would leave an island too small, or without a number.")
   :pool          => ("p", :land, "Pool: as water, it would complete a two-by-two block.")
+  :coast         => ("c", :water, "Coast: an island lacks 3 cells at most, and every way to finish it borders this cell.")
 }
 
 // Returns the legend's sample squares, which are the patches below the last panel.
@@ -190,11 +200,13 @@ fn samples_in(key: Picture) -> List<Area> {
     .map(paint => paint.area)
 }
 
-test "the legend gives each reason its own letter, its color and its words" {
-  key = picture_of(key_sheet(made_for(4, 4, 1), "").text())
+test "the legend gives each reason its letter, color and words, but the hard ones only if needed" {
+  (made, count) = each((made_for(4, 4, 1), 5), (solved(hard_puzzle), Reason.all.size))
+  key = picture_of(key_sheet(made, "").text())
+  expect_legible(key)
   samples = samples_in(key)
-  expect samples.size == Reason.all.size
-  for at, reason in Reason.all {
+  expect samples.size == count
+  for at, reason in Reason.all[..count] {
     (mark, ground, words) = legend_for(reason)
     expect key.words_in(Area { ..samples[at], right: key.page.right }) == [mark, words]
     expect key.words_in(samples[at]) == [mark]

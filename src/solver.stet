@@ -1,4 +1,6 @@
 // Settles cells by deduction, from the numbers alone. It never tries a guess.
+part hard_reasons
+
 import ./chart { Chart }
 import ./grid { Cell }
 import ./levels { Grade, Level }
@@ -16,20 +18,22 @@ pub fn solve(puzzle: Puzzle, level: Level) -> Attempt {
   claim terminates
 
   var solver = Solver.new(puzzle), steps = List<Step>(), insights = 0, grade = Grade {}
-  while solver.easiest_deduction(level) is some(Deduction { reason, spots, is_insight, stall }) {
+  loop {
     decreases solver.unknowns()
 
-    spec before = solver.unknowns()
-    insights += Int(is_insight)
-    if stall is some(needed) { grade.note_stall(needed) }
-    for at, spot in spots {
-      invariant solver.unknowns() <= before
-      invariant solver.unknowns() < before or (at == 0 and solver.chart.has_marked(spots, :unknown))
-
-      if solver.chart.marks[spot] is not :unknown { continue }  // It was found twice.
-      solver.mark(spot, reason.makes_land)
-      steps.push(Step { cell: solver.chart.cell_at(spot), reason })
+    if solver.easiest_deduction(level) is some(Deduction { reason, spots, is_insight, stall }) {
+      insights += Int(is_insight)
+      if stall is some(needed) { grade.note_stall(needed) }
+      solver.settle(spots, reason, edit steps)
+      continue
     }
+
+    if level is not :hard { break }
+    coasts = Survey.of(solver).coasts(solver)
+    if coasts.is_empty() { break }
+    insights += 1
+    grade.note_stall(:hard)
+    solver.settle(coasts, :coast, edit steps)
   }
 
   unsettled = solver.chart.spots_marked(:unknown).map(spot => solver.chart.cell_at(spot))
@@ -71,6 +75,26 @@ fn Solver.new(puzzle: Puzzle) -> Solver {
 }
 
 spec fn Solver.unknowns(self) -> Int { @chart.marks.count(mark => mark is :unknown) }
+
+fn Solver.settle(edit self, spots: [Int], reason: Reason, edit steps: List<Step>) {
+  claim @unknowns() <= (old self).unknowns()
+  claim if spots.size > 0 and (old self).chart.has_marked(spots, :unknown) {
+    @unknowns() < (old self).unknowns()
+  }
+
+  spec before = @unknowns()
+  spec are_unknown = @chart.has_marked(spots, :unknown)
+  for at, spot in spots {
+    invariant @unknowns() <= before
+    invariant if are_unknown {
+      @unknowns() < before or (at == 0 and @chart.has_marked(spots, :unknown))
+    }
+
+    if @chart.marks[spot] is not :unknown { continue }  // It was found twice.
+    @mark(spot, reason.makes_land)
+    steps.push(Step { cell: @chart.cell_at(spot), reason })
+  }
+}
 
 fn Solver.mark(edit self, spot: Int, is_land: Bool) {
   claim if (old self).chart.has_marked([spot], :unknown) { @unknowns() < (old self).unknowns() }
@@ -239,6 +263,12 @@ fn Survey.of(solver: Solver) -> Survey {
   survey
 }
 
+// Whether a numbered piece could take this spot, if it could get to it.
+fn Survey.is_open(self, solver: Solver, id: Int, spot: Int) -> Bool {
+  solver.chart.marks[spot] is :land | :unknown
+    and (@touched_by[spot] == no_piece or @touched_by[spot] == id)
+}
+
 // Lists a numbered piece's spots, and then those that it could stretch to, nearest first.
 fn Survey.room(edit self, solver: Solver, id: Int, blocked: Int?) -> List<Int> {
   number = solver.pieces[id].number else panic("a stray has no room of its own")
@@ -250,11 +280,7 @@ fn Survey.room(edit self, solver: Solver, id: Int, blocked: Int?) -> List<Int> {
     layer_end = room.size
     while done < layer_end {
       for next in solver.chart.neighbors(room[done]) {
-        if @seen[next] or blocked == next or solver.chart.marks[next] is :water | :outside {
-          continue
-        }
-
-        if @touched_by[next] != no_piece and @touched_by[next] != id { continue }
+        if @seen[next] or blocked == next or not @is_open(solver, id, next) { continue }
         @seen[next] = true
         room.push(next)
       }

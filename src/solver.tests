@@ -41,12 +41,17 @@ test "a cell that no island can stretch to is water" {
   expect reason_at("3.. ... ...", 1, 1) == :pool
 }
 
-fn bridges_in(drawing: Str) -> List<(Int, Int)> {
+fn solver_drawn(drawing: Str) -> Solver {
   var solver = Solver.new(puzzle_drawn(drawing))
   for cell in cells_drawn(drawing, byte => byte is '#' | 'o') {
     solver.mark(solver.chart.spot_of(cell), drawing.words().list()[cell.row][cell.column] == 'o')
   }
 
+  solver
+}
+
+fn bridges_in(drawing: Str) -> List<(Int, Int)> {
+  solver = solver_drawn(drawing)
   var survey = Survey.of(solver)
   survey.bridges(solver)
     .map(spot => solver.chart.cell_at(spot))
@@ -64,6 +69,28 @@ test "an island takes the only route that's short enough to land that nobody els
   expect bridges_in("..... 3.o.3 .....") == []
 }
 
+fn coasts_in(drawing: Str) -> List<(Int, Int)> {
+  solver = solver_drawn(drawing)
+  Survey.of(solver)
+    .coasts(solver)
+    .map(spot => solver.chart.cell_at(spot))
+    .map(cell => (cell.row, cell.column))
+}
+
+test "a cell is on the coast if every way to finish an island lies beside it" {
+  expect coasts_in("2.. ...") == [(1, 1)]
+  expect coasts_in(".2. ...") == []
+  expect coasts_in("4....... ########") == [(0, 4)]
+  expect coasts_in("5....... ########") == []  // It lacks four cells.
+  expect coasts_in("5o...... ########") == [(0, 5)]
+}
+
+test "a way takes in the land that it touches, and keeps clear of other numbers" {
+  expect coasts_in(".2.o .... ....") == [(0, 2), (1, 0)]
+  expect coasts_in(".2.9 .... ....") == [(1, 0)]
+  expect coasts_in("3.o. .#.. ##..") == [(0, 3), (1, 0), (1, 2)]
+}
+
 test "a puzzle with two answers is left unfinished" {
   expect all_answers(puzzle_drawn("2. ..")).size == 2
   expect solved("2. ..") == "2. .#"
@@ -74,11 +101,12 @@ type TinySide = Int where 2 <= it <= 4
 test "each step holds in every answer, and each cell is settled once or left" (
   width: TinySide,
   height: TinySide,
+  level: Level,
   seed: u32,
 ) {
   var rng = random.new(seed)
   puzzle = Lake.grow(Grid { width, height }, 5, edit rng).puzzle()
-  attempt = solve(puzzle, :medium)
+  attempt = solve(puzzle, level)
   answers = all_answers(puzzle)
   expect answers.size > 0
   for land in answers {
@@ -96,7 +124,7 @@ const medium_puzzle = "....... ..4.... ....... ....2.. ......3 6....4. ......."
 test "a puzzle's grade is the lowest level that finishes it" {
   for (drawing, words) in [(easy_puzzle, "easy, 0 stalls"), (medium_puzzle, "medium, 1 stall")] {
     puzzle = puzzle_drawn(drawing)
-    attempt = solve(puzzle, :medium)
+    attempt = solve(puzzle, :hard)
     expect attempt.grade.words() == words and model_grade(puzzle) == attempt.grade
     for level in Level.all {
       expect solve(puzzle, level).unsettled.is_empty() == (Int(level) >= Int(attempt.grade.level))
