@@ -26,6 +26,7 @@ pub table letter(reason: Reason) -> Str {
   :island_escape => "i"
   :pool          => "p"
   :coast         => "c"
+  :far_pool      => "f"
 }
 
 // Shows a solve in progress. The earlier steps are pale, and the latest show their reasons.

@@ -56,3 +56,42 @@ fn Survey.narrow_coast(
     _ = added.pop()
   }
 }
+
+// Finds the cells without which some two-by-two block would be outside every number's room.
+fn Survey.far_pools(edit self, solver: Solver) -> List<Int> {
+  claim solver.chart.has_marked(result, :unknown)
+
+  var rooms = List.filled(solver.pieces.size, List<Int>())
+  var claimants = List.filled(solver.chart.marks.size, List<Int>())
+  for id, piece in solver.pieces {
+    if piece.number is none { continue }
+    rooms[id] = @room(solver, id, none)
+    for spot in rooms[id] { claimants[spot].push(id) }
+  }
+
+  // How many rooms each spot is in. Only the rooms that have a spot change when it's blocked.
+  var cover = claimants.map(ids => ids.size), found = List<Int>()
+  for spot in solver.chart.spots_marked(:unknown) {
+    before = claimants[spot].flat_map(id => rooms[id])
+    after = claimants[spot].flat_map(id => @room(solver, id, spot))
+    recount(edit cover, before, after)
+    if before.any(lost => cover[lost] == 0 and is_in_bare_block(lost, solver.chart, cover)) {
+      found.push(spot)
+    }
+
+    recount(edit cover, after, before)
+  }
+
+  found
+}
+
+fn recount(edit cover: [Int], removed: [Int], added: [Int]) {
+  for spot in removed { cover[spot] -= 1 }
+  for spot in added { cover[spot] += 1 }
+}
+
+fn is_in_bare_block(spot: Int, chart: Chart, cover: [Int]) -> Bool {
+  chart.corners_around(spot).any(corner => {
+    chart.block(corner).all(each => cover[each] == 0 and chart.marks[each] is not :outside)
+  })
+}

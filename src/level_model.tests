@@ -103,11 +103,16 @@ fn Position.ways(self, clue: Clue) -> List<List<Cell>> {
   })
 }
 
-pub fn Position.coasts(self) -> List<Cell> {
+fn Position.coasts(self) -> List<Cell> {
   @puzzle.clues.filter(clue => clue.size - @land_of(clue).size <= 3).flat_map(clue => {
     ways = @ways(clue)
     @unsettled().filter(cell => ways.all(way => touches(way, cell) and not way.has(cell)))
   })
+}
+
+fn Position.has_block_out_of_reach(self) -> Bool {
+  reached = @rooms().join([])
+  @has_block(cell => not reached.has(cell))
 }
 
 // The cells that a level's reasons give just now, and whether each is land.
@@ -126,6 +131,7 @@ fn Position.given(self, level: Level) -> List<(Cell, Bool)> {
 
     if level is not :easy and @is_bridge(cell) { return (cell, true) }
     if coasts.has(cell) { return (cell, false) }
+    if level is :hard and as_water.has_block_out_of_reach() { return (cell, true) }
     none
   })
 }

@@ -4,7 +4,7 @@
 pub type Level =
   | easy    // separation, pool, reach, water's escape, and land that has just one exit
   | medium  // the rest of island's escape
-  | hard    // coast
+  | hard    // coast and far pool
 
 // The lowest level whose reasons finish a puzzle, and how often the level below gets stuck on it.
 pub data Grade { level: Level = :easy, stalls: Int = 0 }

@@ -34,6 +34,7 @@ pub spec fn reason_holds(step: Step, puzzle: Puzzle, known: Known) -> Bool {
       would_stunt(step.cell, puzzle, known) or would_strand(step.cell, puzzle, known)
     :pool => would_pool(step.cell, known)
     :coast => is_on_coast(step.cell, puzzle, known)
+    :far_pool => would_pool_far_off(step.cell, puzzle, known)
   }
 }
 
@@ -167,4 +168,22 @@ pub spec fn is_way(cells: [Cell], k: Int, puzzle: Puzzle, known: Known) -> Bool 
 
 pub spec fn borders(island: [Cell], cell: Cell) -> Bool {
   not island.has(cell) and any land in island { share_edge(land, cell) }
+}
+
+// "As water, it would leave a two-by-two block that no island can reach."
+pub spec fn would_pool_far_off(cell: Cell, puzzle: Puzzle, known: Known) -> Bool {
+  any block: [Cell; 4] {
+    is_block(block) and every far in block {
+      puzzle.grid.has(far) and is_cut_off_by(cell, far, puzzle, known)
+    }
+  }
+}
+
+// Whether no island can get to `far` without this cell.
+pub spec fn is_cut_off_by(cell: Cell, far: Cell, puzzle: Puzzle, known: Known) -> Bool {
+  every k in 0..puzzle.clues.size {
+    every island: List<Cell> {
+      if could_grow_to(island, k, puzzle, known) and not island.has(cell) { not island.has(far) }
+    }
+  }
 }

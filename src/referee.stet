@@ -4,9 +4,10 @@ part proofs/referee
 
 import ./grid { Cell }
 import ./reasons {
-  Known, borders, is_on_coast, is_nearly_finished, is_way, could_be_lake, could_grow_to,
-  has_other_number, is_beyond_reach, is_known_after, is_piece_with, is_too_much, reason_holds,
-  takes_in_land, would_cut_water, would_overgrow, would_pool, would_strand, would_stunt,
+  Known, would_pool_far_off, is_cut_off_by, borders, is_on_coast, is_nearly_finished, is_way,
+  could_be_lake, could_grow_to, has_other_number, is_beyond_reach, is_known_after, is_piece_with,
+  is_too_much, reason_holds, takes_in_land, would_cut_water, would_overgrow, would_pool,
+  would_strand, would_stunt,
 }
 import ./rules {
   Answer, Puzzle, answer_from, flood, has_pool, is_connected, is_land, share_edge, solves,
@@ -103,6 +104,7 @@ fn is_forced(puzzle: Puzzle, known: Known, step: Step) -> Bool {
     :island_escape => is_hemmed_in(puzzle, known, step.cell)
     :pool => is_pooled(known, step.cell)
     :coast => is_skirted(puzzle, known, step.cell)
+    :far_pool => is_pooled_far_off(puzzle, known, step.cell)
   }
 
   prove every answer: Answer {
@@ -208,6 +210,21 @@ fn is_hemmed_in(puzzle: Puzzle, known: Known, cell: Cell) -> Bool {
   }
 
   not known.land.all(land => reached.has(land))
+}
+
+// Whether, as water, the cell would leave some two-by-two block outside every number's room.
+fn is_pooled_far_off(puzzle: Puzzle, known: Known, cell: Cell) -> Bool {
+  proved require has_numbers(known, puzzle)
+  claim if result { would_pool_far_off(cell, puzzle, known) }
+
+  var supposed = copy known
+  supposed.water.add(cell)
+  owners = known_owners(puzzle, supposed)
+  var reached = Set<Cell>()
+  for k in 0..puzzle.clues.size { reached.add_all(room_of(k, puzzle, supposed, owners)) }
+  puzzle.grid.cells().any(corner => {
+    corner.block().all(far => puzzle.grid.has(far) and not reached.has(far))
+  })
 }
 
 // Whether some number lacks three cells at most, and every way to finish its island borders this

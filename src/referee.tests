@@ -28,6 +28,8 @@ test "each reason is accepted where it holds, and refused where it just fails to
   expect forces(:coast, "2.. .?.") and not forces(:coast, ".2. ?..")
   expect forces(:coast, "4...? #####") and not forces(:coast, "5....? ######")
   expect forces(:coast, "3.o ?#. ##.") and not forces(:coast, "3.. ?#. #..")
+  expect forces(:far_pool, "3.?. ....") and not forces(:far_pool, "4.?. ....")
+  expect forces(:far_pool, "3?.. ....") and not forces(:far_pool, "3?.. ...2")
 }
 
 test "reach is refused for a cell that's water for some other reason" {

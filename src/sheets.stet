@@ -41,6 +41,7 @@ table explanation(reason: Reason) -> Str {
   :island_escape => "Island's escape: as water, it would leave an island too small, or without a number."
   :pool          => "Pool: as water, it would complete a two-by-two block."
   :coast         => "Coast: an island lacks 3 cells at most, and every way to finish it borders this cell."
+  :far_pool      => "Far pool: as water, it would leave a two-by-two block that no island can reach."
 }
 
 type Panel { heading: Text, board: Html }

@@ -191,6 +191,7 @@ table legend_for(reason: Reason) -> (Str, Ground, Str) {
   :island_escape => ("i", :land, "Island's escape: as water, it would leave an island too small, or without a number.")
   :pool          => ("p", :land, "Pool: as water, it would complete a two-by-two block.")
   :coast         => ("c", :water, "Coast: an island lacks 3 cells at most, and every way to finish it borders this cell.")
+  :far_pool      => ("f", :land, "Far pool: as water, it would leave a two-by-two block that no island can reach.")
 }
 
 // Returns the legend's sample squares, which are the patches below the last panel.
@@ -201,7 +202,7 @@ fn samples_in(key: Picture) -> List<Area> {
 }
 
 test "the legend gives each reason its letter, color and words, but the hard ones only if needed" {
-  (made, count) = each((made_for(4, 4, 1), 5), (solved(hard_puzzle), Reason.all.size))
+  (made, count) = each((made_for(4, 4, 1), 5), (solved(hard_puzzle), 7))
   key = picture_of(key_sheet(made, "").text())
   expect_legible(key)
   samples = samples_in(key)

@@ -29,11 +29,15 @@ pub fn solve(puzzle: Puzzle, level: Level) -> Attempt {
     }
 
     if level is not :hard { break }
-    coasts = Survey.of(solver).coasts(solver)
-    if coasts.is_empty() { break }
+
+    // Both are found before either is settled, so that they count as one stall.
+    var survey = Survey.of(solver)
+    (coasts, far_pools) = (survey.coasts(solver), survey.far_pools(solver))
+    if coasts.is_empty() and far_pools.is_empty() { break }
     insights += 1
     grade.note_stall(:hard)
     solver.settle(coasts, :coast, edit steps)
+    solver.settle(far_pools, :far_pool, edit steps)
   }
 
   unsettled = solver.chart.spots_marked(:unknown).map(spot => solver.chart.cell_at(spot))

@@ -91,6 +91,21 @@ test "a way takes in the land that it touches, and keeps clear of other numbers"
   expect coasts_in("3.o. .#.. ##..") == [(0, 3), (1, 0), (1, 2)]
 }
 
+fn far_pools_in(drawing: Str) -> List<(Int, Int)> {
+  solver = solver_drawn(drawing)
+  var survey = Survey.of(solver)
+  survey.far_pools(solver)
+    .map(spot => solver.chart.cell_at(spot))
+    .map(cell => (cell.row, cell.column))
+}
+
+test "a cell is land if a block needs it, or needs an island to pass through it" {
+  expect far_pools_in("3... ....") == [(0, 1), (0, 2)]
+  expect far_pools_in("4.... .....") == [(0, 1), (0, 2), (0, 3)]
+  expect far_pools_in("4... ....") == []
+  expect far_pools_in("3... ...2") == []
+}
+
 test "a puzzle with two answers is left unfinished" {
   expect all_answers(puzzle_drawn("2. ..")).size == 2
   expect solved("2. ..") == "2. .#"
@@ -120,9 +135,18 @@ test "each step holds in every answer, and each cell is settled once or left" (
 
 const easy_puzzle = ".5.... .....4 ...... .2.2.. 3..... ......"
 const medium_puzzle = "....... ..4.... ....... ....2.. ......3 6....4. ......."
+const hard_puzzle = "..5... ...... .3.3.. ...... ...... ...2.."
+
+const harder_puzzle = ".......... .5....3... ...2...3.. .......... .2........ "
+  + "..5...3... .......3.. ..3......5 5....2.... ...2......"
 
 test "a puzzle's grade is the lowest level that finishes it" {
-  for (drawing, words) in [(easy_puzzle, "easy, 0 stalls"), (medium_puzzle, "medium, 1 stall")] {
+  for (drawing, words) in [
+    (easy_puzzle, "easy, 0 stalls"),
+    (medium_puzzle, "medium, 1 stall"),
+    (hard_puzzle, "hard, 1 stall"),
+    (harder_puzzle, "hard, 5 stalls"),
+  ] {
     puzzle = puzzle_drawn(drawing)
     attempt = solve(puzzle, :hard)
     expect attempt.grade.words() == words and model_grade(puzzle) == attempt.grade

@@ -61,7 +61,7 @@ proof fn reason_is_sound(answer: Answer, puzzle: Puzzle, known: Known, step: Ste
 
   match step.reason {
     :separation => overgrown_is_not_land(answer, puzzle, known, step.cell)
-    :reach | :island_escape | :coast => islands_could_grow(answer, puzzle, known)
+    :reach | :island_escape | :coast | :far_pool => islands_could_grow(answer, puzzle, known)
     :water_escape | :pool => {}
   }
 }
