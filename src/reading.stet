@@ -1,0 +1,128 @@
+// Reads a puzzle that's written as the program prints one. It takes the bytes as they come, and
+// keeps no more than a grid's worth, so a file of any size is safe.
+must only panic explicitly
+
+import ./grid { Cell, Grid, Side, most_cells }
+import ./rules { Clue, Puzzle }
+
+pub table Problem | message: LogLine {
+  bad_word        | "expected dots and numbers from 1 to 2,500, with spaces between"
+  ragged          | "this row isn't as long as the first"
+  gap             | "there's a blank line before the end of the grid"
+  narrow          | "a row needs at least 2 cells"
+  short           | "a grid needs at least 2 rows"
+  too_large       | "a grid can have at most 2,500 cells"
+}
+
+// Lines count from 1. There's none if no one line is at fault.
+pub data Malformed { problem: Problem, line: Int? = none }
+
+pub Malformed is Shown {
+  fn text(self) -> LogLine {
+    if @line is some(line) { "line {line}: {@problem.message}" } else { @problem.message }
+  }
+}
+
+// What's written in a cell, with 0 for a dot.
+type Entry = Int where 0 <= it <= most_cells
+
+type Word = not_begun | dot | number(Entry)
+
+// A line keeps its problem until it's known to be a row, since it may turn out to be a caption.
+type Line { entries: List<Entry> = [], word: Word = :not_begun, problem: Problem? = none }
+
+fn Line.add(edit self, byte: u8) {
+  if byte == '\r' or @problem is not none { return }
+  if byte == ' ' { return @end_word() }
+  if @word.followed_by(byte) is some(word) { @word = word } else { @problem = :bad_word }
+}
+
+fn Word.followed_by(self, byte: u8) -> Word? {
+  match self {
+    :not_begun if byte == '.' => :dot
+    :not_begun => :number(try byte.to_digit(10))
+    :number(start) => :number(try Entry.of(10 * start + try byte.to_digit(10)))
+    :dot => none
+  }
+}
+
+fn Line.end_word(edit self) {
+  match replace(edit @word, :not_begun) {
+    :not_begun => {}
+    :dot => @entries.push(0)
+    :number(0) => @problem = :bad_word
+    :number(size) => @entries.push(size)
+  }
+
+  if @entries.size > most_cells { @problem = :too_large }
+}
+
+fn Line.is_blank(self) -> Bool { @entries.is_empty() and @problem is none }
+
+pub type Reading {
+  line: Line = Line {},
+  line_number: Int = 1,
+  first_line: Line = Line {},  // It waits for the second, which tells whether it's a caption.
+  rows: List<List<Entry>> = [],
+  first_blank: Int? = none,
+}
+
+pub fn Reading.new() -> Reading { Reading {} }
+
+pub fn Reading.add(edit self, bytes: [u8]) {
+  for byte in bytes {
+    if byte == '\n' { @end_line() } else { @line.add(byte) }
+  }
+}
+
+fn Reading.end_line(edit self) {
+  var line = replace(edit @line, Line {})
+  line.end_word()
+  if @line_number == 1 {
+    @first_line = line
+  } else if @line_number > 2 {
+    @add_row(line, @line_number)
+  } else if not line.is_blank() {
+    @add_row(@first_line, 1)
+    @add_row(line, 2)
+  }
+
+  @line_number += 1
+}
+
+fn Reading.add_row(edit self, row: Line, line: Int) {
+  if row.is_blank() {
+    @first_blank = @first_blank else line
+    return
+  }
+
+  if @first_blank is some(blank) { fail Malformed { problem: :gap, line: blank } }
+  if row.problem is some(problem) { fail Malformed { problem, line } }
+  width = row.entries.size
+  if @rows.first() is some(first) and first.size != width {
+    fail Malformed { problem: :ragged, line }
+  }
+
+  if width < 2 { fail Malformed { problem: :narrow, line } }
+  if @rows.size >= most_cells / width { fail Malformed { problem: :too_large, line } }
+  @rows.push(row.entries)
+}
+
+pub fn Reading.finish(take self) -> Puzzle {
+  var reading = self
+  reading.end_line()
+  rows = reading.rows
+  if rows.size < 2 { fail Malformed { problem: :short } }
+  var clues = List<Clue>()
+  for row, entries in rows {
+    for column, size in entries {
+      if size > 0 { clues.push(Clue { cell: Cell { row, column }, size }) }
+    }
+  }
+
+  Puzzle { grid: Grid { width: side_of(rows[0].size), height: side_of(rows.size) }, clues }
+}
+
+fn side_of(cells: Int) -> Side {
+  Side.of(cells) else panic("each row was checked as it was added")
+}

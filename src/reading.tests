@@ -1,0 +1,97 @@
+import ./model { puzzle_drawn }
+import ./text { puzzle_text }
+
+fn read_text(text: [u8]) -> Puzzle {
+  var reading = Reading.new()
+  reading.add(text)
+  reading.finish()
+}
+
+test "a caption, extra spaces, carriage returns and blank lines at the end are ignored" {
+  text = each(
+    "2 . .\n. . 1\n",
+    "2 . .\n. . 1",
+    "  2   . . \r\n. .  1\r\n \r\n\n",
+    "3 x 2, easy, 0 stalls\n\n2 . .\n. . 1\n",
+    "9 9\r\n \r\n2 . .\r\n. . 1\r\n",
+    "\n\n2 . .\n. . 01\n",
+  )
+  expect read_text(text) == puzzle_drawn("2.. ..1")
+}
+
+test "only dots, and numbers from 1 to 2,500, are cells" {
+  word = each(
+    "0",
+    "2501",
+    "99999999999999999999",
+    "-1",
+    "+1",
+    "1.",
+    ".1",
+    "..",
+    "x",
+    "1,000",
+    "1\t2",
+    "٣",
+  )
+  expect read_text("{word} .\n. .\n") fails Malformed { problem: :bad_word, line: 1 }
+  expect read_text("caption\n\n. .\n. {word}") fails Malformed { problem: :bad_word, line: 4 }
+  expect read_text("2500 .\n. .\n").clues[0].size == 2500
+}
+
+test "the first line at fault is named" {
+  expect read_text("1 . .\n. . .\n. .\n. . 2\n") fails Malformed { problem: :ragged, line: 3 }
+  expect read_text("1 .\n. . .\nx\n") fails Malformed { problem: :ragged, line: 2 }
+  expect read_text("1 .\n. .\n\n\n. .\n") fails Malformed { problem: :gap, line: 3 }
+  expect read_text("\n1 .\n. .\n") fails Malformed { problem: :gap, line: 1 }
+  expect read_text("1\n.\n") fails Malformed { problem: :narrow, line: 1 }
+}
+
+test "a grid needs two rows" {
+  text = each("", "\n\n\n", "1 . .", "1 . .\n", "caption\n\n1 . .\n")
+  expect read_text(text) fails Malformed { problem: :short, line: none }
+}
+
+fn dots(width: Int, height: Int) -> Text { "{". ".repeat(width)}\n".repeat(height) }
+
+test "a grid may have 2,500 cells, and no more" {
+  for (width, height) in [(50, 50), (2, 1250), (1250, 2)] {
+    expect read_text(dots(width, height)).grid == Grid { width, height }
+  }
+
+  for (width, height, line) in [(41, 61, 61), (2, 1251, 1251), (1251, 2, 2), (9000, 2, 1)] {
+    expect read_text(dots(width, height)) fails Malformed { problem: :too_large, line }
+  }
+}
+
+type SmallSide = Int where 2 <= it <= 12
+
+test "whatever is printed reads back, wherever the bytes are split" (
+  width: SmallSide,
+  height: SmallSide,
+  entries: List<Entry>,
+  caption: Text,
+  chunk_size: SmallSide,
+) {
+  grid = Grid { width, height }
+  clues = grid.cells().filter_map(cell => {
+    size = try entries.get(cell.row * width + cell.column)
+    if size > 0 { Clue { cell, size } } else { none }
+  })
+
+  puzzle = Puzzle { grid, clues }
+  var reading = Reading.new()
+  printout = "{caption.replace("\n", " ")}\n\n{puzzle_text(puzzle)}"
+  for chunk in printout.bytes.chunks(chunk_size) { reading.add(chunk) }
+  expect reading.finish() == puzzle and read_text(puzzle_text(puzzle)) == puzzle
+}
+
+test "a damaged file is read or refused" (damage: List<(u8, u8)>) {
+  var bytes = copy "caption\n\n 2  . 250\r\n.  .  1\n. 10 .\n\n".bytes
+  for (at, pick) in damage {
+    bytes[at % bytes.size] = if pick < 240 { " .019\n".bytes[pick % 6] } else { pick }
+  }
+
+  puzzle = read_text(bytes) catch Malformed(_) { return }
+  expect puzzle.clues.all(clue => puzzle.grid.has(clue.cell) and 1 <= clue.size <= 2500)
+}
