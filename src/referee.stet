@@ -76,6 +76,21 @@ pub fn verify(puzzle: Puzzle, steps: [Step]) -> Verified? {
   Verified { puzzle, answer: try answer_from(puzzle, known.land), steps: copy steps }
 }
 
+// Whether the numbers and these steps already break a rule, however the other cells are settled. It
+// takes the steps on trust.
+pub fn is_dead_end(puzzle: Puzzle, steps: [Step]) -> Bool {
+  var known = Known { land: Set.of(puzzle.clues.map(clue => clue.cell)), water: Set() }
+  for step in steps { known.settle(step.cell, step.reason.makes_land) }
+
+  // Each test supposes something of one cell, which changes nothing if it's already so, or if the
+  // cell is outside the grid.
+  outside = Cell { row: -1, column: -1 }
+  puzzle.clues.any(clue => is_overgrown(puzzle, known, clue.cell))
+    or known.water.any(cell => is_pooled(known, cell))
+    or is_water_parted(puzzle, known, outside)
+    or is_hemmed_in(puzzle, known, outside)
+}
+
 spec fn agrees(answer: Answer, known: Known) -> Bool {
   every cell in known.land { is_land(answer, cell) }
     and every cell in known.water { answer.water.has(cell) }

@@ -12,8 +12,8 @@ import ./straits { straits_of }
 // by working out how far the islands can stretch. The grade is that of the steps that it took.
 pub data Attempt { steps: List<Step>, unsettled: List<Cell>, insights: Int, grade: Grade }
 
-// Uses this level's reasons, and each level's only where those below it are stuck. Expects a puzzle
-// that has at least one answer.
+// Uses this level's reasons, and each level's only where those below it are stuck. If the puzzle
+// has no answer, the steps may break any rule.
 pub fn solve(puzzle: Puzzle, level: Level) -> Attempt {
   claim terminates
 
