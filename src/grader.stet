@@ -33,6 +33,10 @@ pub fn reason_out(puzzle: Puzzle) -> Verified uses nothing {
   verify(puzzle, attempt.steps) else panic("the solver took an unforced step")
 }
 
+pub fn graded_caption(puzzle: Puzzle) -> Text {
+  "{puzzle.grid.width} x {puzzle.grid.height}, {grade_of(puzzle).words()}"
+}
+
 // Every caption gets its level and stalls here, whoever set the puzzle. They only mean something if
 // reasoning finishes it.
 pub fn grade_of(puzzle: Puzzle) -> Grade uses nothing { solve(puzzle, :hard).grade }

@@ -1,65 +1,84 @@
-// The command: reads the options, makes a puzzle and prints it.
+// The command: reads the options, makes or grades a puzzle, and prints it.
 import cli
 import io
 import markup
+import ./grader { graded_caption, reason_out }
 import ./grid { Grid, Side, most_cells }
 import ./lake { Largest }
 import ./maker { Recipe, make }
+import ./reading { Malformed, Reading }
 import ./referee { Verified }
 import ./rules { Puzzle }
 import ./sheets { key_sheet, puzzle_sheet }
 import ./text { puzzle_text }
 
-// Makes a shading puzzle (Nurikabe) that can be solved without guessing.
+// Makes a shading puzzle (Nurikabe) that can be solved without guessing, or grades your own.
 data Options {
-  width: Side = 10,      // how many columns
-  height: Side = 10,     // how many rows
-  largest: Largest = 9,  // the most cells that an island may have
-  seed: u64?,            // makes the same puzzle again; without it, one is picked at random
-  out: cli.File?,        // also saves the puzzle and its key in this folder, as SVG
-} where width * height <= most_cells, "--width times --height can be at most 2,500"
+  width: Side?,       // how many columns (10 by default)
+  height: Side?,      // how many rows (10 by default)
+  largest: Largest?,  // the most cells that an island may have (9 by default)
+  seed: u64?,         // makes the same puzzle again; without it, one is picked at random
+  grade: cli.File?,   // grades the puzzle in this file, and makes none
+  out: cli.File?,     // also saves the puzzle and its key in this folder, as SVG
+}
+  where (width else usual_side) * (height else usual_side) <= most_cells,
+    "--width times --height can be at most 2,500",
+    grade is none or (width is none and height is none and largest is none and seed is none),
+    "--grade takes no other option but --out"
 
-Options is cli.Cli { out as "-o --out FOLDER" }
+Options is cli.Cli { grade as "--grade FILE", out as "-o --out FOLDER" }
+
+// These aren't the fields' defaults, since --grade has to tell whether an option was given.
+const usual_side = 10
+const usual_largest = 9
 
 // A seed that's picked for the user is short enough to copy from a printed sheet.
 const picked_seeds = 1_000_000_000
 
 spec fn is_as_asked(puzzle: Puzzle, options: Options) -> Bool {
-  puzzle.grid.width == options.width
-    and puzzle.grid.height == options.height
-    and every clue in puzzle.clues { clue.size <= options.largest }
+  puzzle.grid.width == (options.width else 10)
+    and puzzle.grid.height == (options.height else 10)
+    and every clue in puzzle.clues { clue.size <= (options.largest else 9) }
 }
 
 claim before run(options) {
   any cli.read<Options>(_, _, _, _, _) returned asked { options == asked }
 }
 
+claim before run_grader(puzzle, _, options) {
+  any cli.read<Options>(_, _, _, _, _) returned asked { options == asked }
+    and any read_puzzle(_) returned found { puzzle == found }
+}
+
 claim before make(recipe, _) { recipe.grid.width * recipe.grid.height <= 2500 }
 
-// Puzzles are made, printed and saved only in `run`, so nothing gets around its claims.
+// Puzzles are made, printed and saved only in `run` and `run_grader`, so nothing gets around their
+// claims.
 claim never uses make except [run]
-claim never uses Stdout except [run, cli.read, cli.report]
-claim never uses files except [run]
+claim never uses Stdout except [run, run_grader, cli.read, cli.report]
+claim never uses files except [run, run_grader, read_puzzle]
 
 fn run(options: Options) {
   // All that's printed is the caption, and a puzzle that the referee accepted and the options fit.
   claim if succeeds {
     any make(recipe) returned made {
-      is_as_asked(made.puzzle, options) and io.printed() == printout(recipe, made.puzzle).bytes
+      is_as_asked(made.puzzle, options)
+        and io.printed() == printout(recipe.caption(), made.puzzle).bytes
     }
   }
 
   // There's one search. Its recipe, which the captions and the names show, is the one asked for.
   claim make.calls.size <= 1
   claim before make(recipe) {
-    recipe.largest == options.largest and (options.seed is none or options.seed == recipe.seed)
+    recipe.largest == (options.largest else 9)
+      and (options.seed is none or options.seed == recipe.seed)
   }
 
   // With --out, both sheets are saved. They're drawn from that puzzle, and only one is the key.
   claim never uses files except [prepare_folder, save]
-  claim before save(sheet, _, named_for, picture) {
+  claim before save(sheet, _, name, picture) {
     any make(recipe) returned made {
-      named_for == recipe
+      name == recipe.name()
         and picture == match sheet {
           :puzzle => puzzle_sheet(made.puzzle, recipe.caption())
           :key => key_sheet(made, recipe.caption())
@@ -72,62 +91,126 @@ fn run(options: Options) {
   }
 
   recipe = Recipe {
-    grid: Grid { width: options.width, height: options.height },
-    largest: options.largest,
+    grid: Grid { width: options.width else usual_side, height: options.height else usual_side },
+    largest: options.largest else usual_largest,
     seed: options.seed else u64(Random.below(picked_seeds)),
   }
 
   // This comes first, so that nobody waits through a long search to learn of a bad folder.
-  if options.out is some(folder) { prepare_folder(folder.path(), recipe) }
+  if options.out is some(folder) { prepare_folder(folder.path(), recipe.name()) }
   made = make(recipe)
-  if options.out is some(folder) { save_sheets(made, recipe, folder.path()) }
-  io.write_stdout(printout(recipe, made.puzzle))
+  if options.out is some(folder) {
+    save_sheets(made, recipe.caption(), folder.path(), recipe.name())
+  }
+
+  io.write_stdout(printout(recipe.caption(), made.puzzle))
 }
 
-fn printout(recipe: Recipe, puzzle: Puzzle) -> Text {
-  "{recipe.caption()}\n\n{puzzle_text(puzzle)}"
+fn run_grader(puzzle: Puzzle, name: Str, options: Options) {
+  // All that's printed is the puzzle that was read, with its grade, once the referee has accepted
+  // it.
+  claim if succeeds {
+    any reason_out(_) returned solved {
+      solved.puzzle == puzzle and io.printed() == printout(graded_caption(puzzle), puzzle).bytes
+    }
+  }
+
+  // If reasoning doesn't finish it, nothing is printed or saved.
+  claim before io.write_stdout(_) { reason_out returned _ }
+  claim before prepare_folder(_, _) { reason_out returned _ }
+
+  claim never uses files except [prepare_folder, save]
+  claim before save(sheet, _, named, picture) {
+    any reason_out(_) returned solved {
+      solved.puzzle == puzzle
+        and named == name
+        and picture == match sheet {
+          :puzzle => puzzle_sheet(puzzle, graded_caption(puzzle))
+          :key => key_sheet(solved, graded_caption(puzzle))
+        }
+    }
+  }
+
+  claim if succeeds and options.out is not none {
+    save(sheet: :puzzle) returned _ and save(sheet: :key) returned _
+  }
+
+  solved = reason_out(puzzle)
+  caption = graded_caption(puzzle)
+  if options.out is some(folder) {
+    prepare_folder(folder.path(), name)
+    save_sheets(solved, caption, folder.path(), name)
+  }
+
+  io.write_stdout(printout(caption, puzzle))
 }
+
+fn read_puzzle(path: Path) -> Puzzle {
+  var reading = Reading.new()
+  io.open(path).read_with(chunk => reading.add(chunk))
+  reading.finish()
+}
+
+// Returns a file's name without its folder or extension. A dot at the front begins no extension.
+fn stem(path: Str) -> Str {
+  name = path.cut_last('/').1 else path
+  stem = name.cut_last('.').0
+  if stem.is_empty() { name } else { stem }
+}
+
+fn printout(caption: Str, puzzle: Puzzle) -> Text { "{caption}\n\n{puzzle_text(puzzle)}" }
 
 type Sheet = puzzle | key
 
-// The names hold the whole recipe, so one puzzle's sheets never replace another's.
-fn Sheet.path_in(self, folder: Path, recipe: Recipe) -> Path {
-  name = "{recipe.grid.width}x{recipe.grid.height}-{recipe.largest}-{recipe.seed}-{@name}.svg"
-  "{folder}/{name}"
+fn Sheet.path_in(self, folder: Path, name: Str) -> Path {
+  file_name = "{name}-{@name}.svg"
+  "{folder}/{file_name}"
 }
 
 type CalledOff {}
 
 // Makes the folder, and fails if a sheet couldn't be saved there. A save that's called off before
 // it writes anything meets the same refusals as a real one, and leaves any old file as it was.
-fn prepare_folder(folder: Path, recipe: Recipe) {
+fn prepare_folder(folder: Path, name: Str) {
   io.make_folders(folder)
   for sheet in Sheet.all {
-    io.save_with(sheet.path_in(folder, recipe), _ => fail CalledOff {}) catch CalledOff(_) {}
+    io.save_with(sheet.path_in(folder, name), _ => fail CalledOff {}) catch CalledOff(_) {}
   }
 }
 
-fn save_sheets(made: Verified, recipe: Recipe, folder: Path) {
-  save(:puzzle, folder, recipe, puzzle_sheet(made.puzzle, recipe.caption()))
-  save(:key, folder, recipe, key_sheet(made, recipe.caption()))
+fn save_sheets(made: Verified, caption: Str, folder: Path, name: Str) {
+  save(:puzzle, folder, name, puzzle_sheet(made.puzzle, caption))
+  save(:key, folder, name, key_sheet(made, caption))
 }
 
-fn save(sheet: Sheet, folder: Path, recipe: Recipe, picture: Html) {
+fn save(sheet: Sheet, folder: Path, name: Str, picture: Html) {
   claim if succeeds {
-    io.save(sheet.path_in(folder, recipe), picture.text().bytes) returned _
+    io.save(sheet.path_in(folder, name), picture.text().bytes) returned _
   }
 
-  path = sheet.path_in(folder, recipe)
+  path = sheet.path_in(folder, name)
   io.save(path, picture.text())
   io.print_error("saved {path}")
 }
 
 fn main() -> u8 {
   // Apart from --help, an exit code of 0 means that there was just one run, and it succeeded.
-  claim run.calls.size <= 1
-  claim if result == 0 { cli.read failed _ or run returned _ }
+  claim run.calls.size + run_grader.calls.size <= 1
+  claim if result == 0 { cli.read failed _ or run returned _ or run_grader returned _ }
 
   options = cli.read<Options>("islands") catch e { return cli.report(e) }
+  if options.grade is some(file) {
+    puzzle = read_puzzle(file.path()) catch e {
+      return match e {
+        io.Error(error) => io.report(2, "islands: {error}")
+        Malformed(fault) => io.report(2, "islands: {file}: {fault}")
+      }
+    }
+
+    run_grader(puzzle, stem(file.text()), options) catch e { return io.report(1, "islands: {e}") }
+    return 0
+  }
+
   run(options) catch e { return io.report(1, "islands: {e}") }
   0
 }

@@ -172,3 +172,113 @@ test "other recipes give the puzzles that they used to" with scenarios {
     expect small.stdout.lines()[2..] == [". . . . .", "1 . 2 . .", ". . . . .", "2 . . 2 ."]
   })
 }
+
+fn graded(contents: Str) -> CommandResult {
+  write_file("ours.txt", contents)
+  run_command("--grade ours.txt")
+}
+
+test "--grade prints the level and the stalls, and the grid as usual" with scenarios {
+  easy = ".  5  .  .  .  . \r\n.  .  .  .  .  4 \r\n.  .  .  .  .  . \r\n"
+    + ".  2  .  2  .  . \r\n3  .  .  .  .  . \r\n.  .  .  .  .  . \r\n\r\n"
+  tidied = ". 5 . . . .\n. . . . . 4\n. . . . . .\n. 2 . 2 . .\n3 . . . . .\n. . . . . .\n"
+  medium = """
+    . . . . . . .
+    . . 4 . . . .
+    . . . . . . .
+    . . . . 2 . .
+    . . . . . . 3
+    6 . . . . 4 .
+    . . . . . . .
+
+    """
+  hard = ". . 5 . . .\n. . . . . .\n. 3 . 3 . .\n. . . . . .\n. . . . . .\n. . . 2 . .\n"
+  with_tool(() => {
+    expect graded(easy) == CommandResult { stdout: "6 x 6, easy, 0 stalls\n\n{tidied}" }
+    expect graded("7 x 7, islands up to 9, seed 1\n\n{medium}")
+      == CommandResult { stdout: "7 x 7, medium, 1 stall\n\n{medium}" }
+    expect graded(hard) == CommandResult { stdout: "6 x 6, hard, 1 stall\n\n{hard}" }
+  })
+}
+
+test "--grade with --out saves both sheets, named after the file" with scenarios {
+  grid = """
+    . . . . . . . . . .
+    . 5 . . . . 3 . . .
+    . . . 2 . . . 3 . .
+    . . . . . . . . . .
+    . 2 . . . . . . . .
+    . . 5 . . . 3 . . .
+    . . . . . . . 3 . .
+    . . 3 . . . . . . 5
+    5 . . . . 2 . . . .
+    . . . 2 . . . . . .
+
+    """
+  caption = "10 x 10, hard, 5 stalls"
+  with_tool(() => {
+    write_file("march/club.txt", grid)
+    expect run_command("--grade march/club.txt --out sheets") == CommandResult {
+      stdout: "{caption}\n\n{grid}",
+      stderr: "saved sheets/club-puzzle.svg\nsaved sheets/club-key.svg\n",
+    }
+
+    solved = reason_out(read_puzzle("march/club.txt"))
+    expect read_file("sheets/club-puzzle.svg") == puzzle_sheet(solved.puzzle, caption).text()
+    expect read_file("sheets/club-key.svg") == key_sheet(solved, caption).text()
+  })
+}
+
+expect ["club", "a.b/club", "../a/club.v2.txt", "/.club", "club."].map(path => Text(stem(path)))
+  == ["club", "club", "club.v2", ".club", "club"]
+
+test "a puzzle that reasoning doesn't finish is reported, and nothing is printed or saved"
+    with scenarios {
+  (grid, message) = each(
+    (
+      ". . 3 . .\n. . . . 5\n3 . . . .\n. . . . .\n. . . . 3\n",
+      "16 cells stay unsettled, and the first is at row 1, column 1",
+    ),
+    ("1 . .\n. . .\n. . .\n", "this puzzle has no answer"),
+  )
+  with_tool(() => {
+    write_file("ours.txt", grid)
+    expect run_command("--grade ours.txt --out sheets")
+      == CommandResult { exit_code: 1, stderr: "islands: {message}\n" }
+    expect not io.exists("sheets")
+  })
+}
+
+test "a file that's malformed or can't be read is refused" with scenarios {
+  with_tool(() => {
+    expect graded("1 . .\n. . .\n. .\n. . 2\n") == CommandResult {
+      exit_code: 2,
+      stderr: "islands: ours.txt: line 3: this row isn't as long as the first\n",
+    }
+
+    write_file("folder/inside", "")
+    for name in ["missing.txt", "folder", "folder/inside"] {
+      result = run_command("--grade {name}")
+      expect result.exit_code == 2 and result.stdout == "" and result.stderr.contains(name)
+    }
+  })
+}
+
+test "--grade refuses any option but --out, even with its usual value" with scenarios {
+  option = each("--width 10", "--height 10", "--largest 9", "--seed 1")
+  with_tool(() => {
+    expect graded("4 .\n. .\n").exit_code == 0
+    result = run_command("--grade ours.txt {option}")
+    expect result.exit_code == 2 and result.stdout == "" and result.stderr.contains("--grade")
+  })
+}
+
+test "a graded key that can't be saved is reported, and leaves no handout" with scenarios {
+  with_tool(() => {
+    write_file("ours.txt", "4 .\n. .\n")
+    write_file("club/ours-key.svg/inside", "A folder has the sheet's name.")
+    result = run_command("--grade ours.txt --out club")
+    expect result.exit_code == 1 and result.stdout == "" and result.stderr.contains("ours-key.svg")
+    expect io.list_names("club") == ["ours-key.svg"]
+  })
+}

@@ -14,6 +14,9 @@ pub fn Recipe.caption(self) -> Text {
   "{@grid.width} x {@grid.height}, islands up to {@largest}, seed {@seed}"
 }
 
+// The name holds the whole recipe, so one puzzle's sheets never replace another's.
+pub fn Recipe.name(self) -> Text { "{@grid.width}x{@grid.height}-{@largest}-{@seed}" }
+
 // It uses no clock, file or outside source of chance, so a recipe always gives the same puzzle.
 pub fn make(recipe: Recipe, patience: Patience = usual_patience) -> Verified uses nothing {
   claim terminates
