@@ -24,7 +24,8 @@
 
 ## Other rules that a user would notice
 - The search may stretch, trim or regrow islands, as well as move their numbers.
-- The search gives up if any of its random loops takes 1,000 tries for each cell of the grid.
+- The search gives up if any of its random loops takes 1,000 tries for each cell of the grid. The
+  loop that looks for a level's stalls counts only the first 150 cells.
 - `--largest` is a ceiling, and not a target.
 - A long search prints nothing until it's done, not even a picked seed.
 - A step settles one cell. The snapshots come after a quarter, a half and three quarters of the

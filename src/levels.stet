@@ -1,4 +1,5 @@
 // How hard a puzzle is.
+import ./grid { Grid }
 
 // Each level has the reasons of those before it.
 pub type Level =
@@ -17,3 +18,14 @@ pub fn Grade.note_stall(edit self, level: Level) {
 }
 
 pub fn Grade.words(self) -> Text { "{@level.name}, {@stalls.with_noun("stall")}" }
+
+// How many stalls a puzzle that's made at this level has to have. However small it is, it can't be
+// above easy without one.
+pub fn least_stalls(level: Level, grid: Grid) -> Int {
+  if level is :easy { 0 } else { (grid.width * grid.height / 30).clamp(1, 5) }
+}
+
+// How many more stalls it would take to be a puzzle of this level, if it's no harder than that.
+pub fn Grade.stalls_lacking(self, level: Level, grid: Grid) -> Int {
+  max(least_stalls(level, grid) - if @level == level { @stalls } else { 0 }, 0)
+}

@@ -5,6 +5,7 @@ import markup
 import ./grader { graded_caption, reason_out }
 import ./grid { Grid, Side, most_cells }
 import ./lake { Largest }
+import ./levels { Level }
 import ./maker { Recipe, make }
 import ./reading { Malformed, Reading }
 import ./referee { Verified }
@@ -18,15 +19,19 @@ data Options {
   height: Side?,      // how many rows (10 by default)
   largest: Largest?,  // the most cells that an island may have (9 by default)
   seed: u64?,         // makes the same puzzle again; without it, one is picked at random
+  level: Level?,      // makes a puzzle of just this level
   grade: cli.File?,   // grades the puzzle in this file, and makes none
   out: cli.File?,     // also saves the puzzle and its key in this folder, as SVG
 }
   where (width else usual_side) * (height else usual_side) <= most_cells,
     "--width times --height can be at most 2,500",
-    grade is none or (width is none and height is none and largest is none and seed is none),
+    grade is none
+      or (width is none and height is none and largest is none and seed is none and level is none),
     "--grade takes no other option but --out"
 
-Options is cli.Cli { grade as "--grade FILE", out as "-o --out FOLDER" }
+Options is cli.Cli {
+  level as "--level", grade as "--grade FILE", out as "-o --out FOLDER"
+}
 
 // These aren't the fields' defaults, since --grade has to tell whether an option was given.
 const usual_side = 10
@@ -63,14 +68,15 @@ fn run(options: Options) {
   claim if succeeds {
     any make(recipe) returned made {
       is_as_asked(made.puzzle, options)
-        and io.printed() == printout(recipe.caption(), made.puzzle).bytes
+        and io.printed() == printout(recipe.caption(made.puzzle), made.puzzle).bytes
     }
   }
 
   // There's one search. Its recipe, which the captions and the names show, is the one asked for.
   claim make.calls.size <= 1
   claim before make(recipe) {
-    recipe.largest == (options.largest else 9)
+    recipe.level == options.level
+      and recipe.largest == (options.largest else 9)
       and (options.seed is none or options.seed == recipe.seed)
   }
 
@@ -80,8 +86,8 @@ fn run(options: Options) {
     any make(recipe) returned made {
       name == recipe.name()
         and picture == match sheet {
-          :puzzle => puzzle_sheet(made.puzzle, recipe.caption())
-          :key => key_sheet(made, recipe.caption())
+          :puzzle => puzzle_sheet(made.puzzle, recipe.caption(made.puzzle))
+          :key => key_sheet(made, recipe.caption(made.puzzle))
         }
     }
   }
@@ -94,16 +100,17 @@ fn run(options: Options) {
     grid: Grid { width: options.width else usual_side, height: options.height else usual_side },
     largest: options.largest else usual_largest,
     seed: options.seed else u64(Random.below(picked_seeds)),
+    level: options.level,
   }
 
   // This comes first, so that nobody waits through a long search to learn of a bad folder.
   if options.out is some(folder) { prepare_folder(folder.path(), recipe.name()) }
   made = make(recipe)
   if options.out is some(folder) {
-    save_sheets(made, recipe.caption(), folder.path(), recipe.name())
+    save_sheets(made, recipe.caption(made.puzzle), folder.path(), recipe.name())
   }
 
-  io.write_stdout(printout(recipe.caption(), made.puzzle))
+  io.write_stdout(printout(recipe.caption(made.puzzle), made.puzzle))
 }
 
 fn run_grader(puzzle: Puzzle, name: Str, options: Options) {

@@ -1,6 +1,7 @@
 // These tests run the real main on a simulated machine.
 import file_details
 import server/scenarios { CommandResult, main_host, read_file, write_file, run_command }
+import ./patience { GaveUp }
 
 fn with_tool(scene: fn()) { scenarios.run(main, autostart: false, scene) }
 
@@ -24,7 +25,7 @@ test "an option that's out of range is refused by name" with scenarios {
   with_tool(() => {
     for arguments in [
       "--width 1", "--height 0", "--width 1251", "--width 65536", "--largest 1", "--seed -1",
-      "--seed x",
+      "--seed x", "--level tricky",
     ] {
       result = run_command(arguments)
       expect result.exit_code == 2 and result.stdout == ""
@@ -63,8 +64,9 @@ test "--out makes the folder and saves the sheets there" with scenarios {
     }
 
     expect read_file("club/june/6x4-9-7-puzzle.svg")
-      == puzzle_sheet(made.puzzle, recipe.caption()).text()
-    expect read_file("club/june/6x4-9-7-key.svg") == key_sheet(made, recipe.caption()).text()
+      == puzzle_sheet(made.puzzle, recipe.caption(made.puzzle)).text()
+    expect read_file("club/june/6x4-9-7-key.svg")
+      == key_sheet(made, recipe.caption(made.puzzle)).text()
   })
 }
 
@@ -265,7 +267,7 @@ test "a file that's malformed or can't be read is refused" with scenarios {
 }
 
 test "--grade refuses any option but --out, even with its usual value" with scenarios {
-  option = each("--width 10", "--height 10", "--largest 9", "--seed 1")
+  option = each("--width 10", "--height 10", "--largest 9", "--seed 1", "--level easy")
   with_tool(() => {
     expect graded("4 .\n. .\n").exit_code == 0
     result = run_command("--grade ours.txt {option}")
@@ -280,5 +282,26 @@ test "a graded key that can't be saved is reported, and leaves no handout" with 
     result = run_command("--grade ours.txt --out club")
     expect result.exit_code == 1 and result.stdout == "" and result.stderr.contains("ours-key.svg")
     expect io.list_names("club") == ["ours-key.svg"]
+  })
+}
+
+test "--level is in the caption and the sheets' names, and grading the printout agrees"
+    with scenarios {
+  (level, grade) =
+    each(("easy", "easy, 0 stalls"), ("medium", "medium, 1 stall"), ("hard", "hard, 1 stall"))
+  with_tool(() => {
+    made = run_command("--width 6 --height 5 --seed 1 --level {level} --out club")
+    caption = "6 x 5, islands up to 9, seed 1, {grade}"
+    expect made.exit_code == 0 and made.stdout.lines()[0] == caption
+    expect graded(made.stdout).stdout == made.stdout.replace("islands up to 9, seed 1, ", "")
+    expect io.list_names("club") == ["6x5-9-1-{level}-key.svg", "6x5-9-1-{level}-puzzle.svg"]
+    for name in io.list_names("club") { expect io.read_text("club/{name}").contains(">{caption}<") }
+  })
+}
+
+test "a level that isn't found is given up" with scenarios {
+  with_tool(() => {
+    expect run_command("--width 2 --height 2 --level hard --seed 1")
+      == CommandResult { exit_code: 1, stderr: "islands: {GaveUp {}}\n" }
   })
 }

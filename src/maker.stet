@@ -1,21 +1,27 @@
 // Searches for a puzzle that the solver can finish.
 import random { Rng }
+import ./grader { grade_of }
 import ./grid { Cell, Grid }
 import ./lake { Change, Lake, Largest }
-import ./patience { GaveUp, Patience, most_tries, usual_patience }
+import ./levels { Level }
+import ./patience { GaveUp, Patience, most_stall_tries, most_tries, usual_patience }
 import ./referee { Verified, verify }
 import ./rules { Puzzle }
 import ./solver { Attempt, solve }
 
 // All that decides which puzzle is made.
-pub data Recipe { grid: Grid, largest: Largest, seed: u64 }
+pub data Recipe { grid: Grid, largest: Largest, seed: u64, level: Level? = none }
 
-pub fn Recipe.caption(self) -> Text {
-  "{@grid.width} x {@grid.height}, islands up to {@largest}, seed {@seed}"
+pub fn Recipe.caption(self, made: Puzzle) -> Text {
+  grade = if @level is none { "" } else { ", {grade_of(made).words()}" }
+  "{@grid.width} x {@grid.height}, islands up to {@largest}, seed {@seed}{grade}"
 }
 
 // The name holds the whole recipe, so one puzzle's sheets never replace another's.
-pub fn Recipe.name(self) -> Text { "{@grid.width}x{@grid.height}-{@largest}-{@seed}" }
+pub fn Recipe.name(self) -> Text {
+  level = if @level is some(asked) { "-{asked.name}" } else { "" }
+  "{@grid.width}x{@grid.height}-{@largest}-{@seed}{level}"
+}
 
 // It uses no clock, file or outside source of chance, so a recipe always gives the same puzzle.
 pub fn make(recipe: Recipe, patience: Patience = usual_patience) -> Verified uses nothing {
@@ -25,17 +31,37 @@ pub fn make(recipe: Recipe, patience: Patience = usual_patience) -> Verified use
     every clue in result.puzzle.clues { clue.size <= recipe.largest }
   }
 
+  // It has just the level asked for, and a stall for every full 30 cells, though five is enough.
+  claim if succeeds and recipe.level is some(level) {
+    grade = grade_of(result.puzzle)
+    grade.level == level
+      and (level is :easy or grade.stalls >= min(recipe.grid.width * recipe.grid.height / 30, 5))
+  }
+
   var rng = random.new(recipe.seed)
-  var draft = Draft.of(Lake.grow(recipe.grid, recipe.largest, edit rng, patience))
+  var draft = Draft.of(Lake.grow(recipe.grid, recipe.largest, edit rng, patience), recipe.level)
   make_solvable(edit draft, edit rng, most_tries(recipe.grid, patience))
+  add_stalls(edit draft, edit rng, most_stall_tries(recipe.grid, patience))
   polish(edit draft, edit rng)
-  verify(draft.lake.puzzle(), draft.attempt.steps) else panic("the solver took an unforced step")
+  puzzle = draft.lake.puzzle()
+  if recipe.level is some(level) {
+    grade = grade_of(puzzle)
+    if grade.level != level or grade.stalls_lacking(level, recipe.grid) > 0 { fail GaveUp {} }
+  }
+
+  verify(puzzle, draft.attempt.steps) else panic("the solver took an unforced step")
 }
 
-// A lake, and how far the solver gets with its numbers.
-type Draft { lake: Lake, attempt: Attempt }
+// A lake, the level that was asked for, and how far that level's reasons get with its numbers.
+type Draft { lake: Lake, level: Level?, attempt: Attempt, stalls_lacking: Int }
 
-fn Draft.of(take lake: Lake) -> Draft { Draft { attempt: solve(lake.puzzle(), :medium), lake } }
+// If no level was asked for, an easy puzzle or a medium one will do.
+fn Draft.of(take lake: Lake, level: Level? = none) -> Draft {
+  puzzle = lake.puzzle()
+  attempt = solve(puzzle, level else :medium)
+  stalls_lacking = level.map(asked => attempt.grade.stalls_lacking(asked, puzzle.grid)) else 0
+  Draft { lake, level, attempt, stalls_lacking }
+}
 
 // Moving a number is the commonest change, but some maps can't be solved wherever their numbers go.
 const changes = [Change.move_number, :move_number, :stretch, :trim, :regrow]
@@ -65,13 +91,32 @@ fn make_solvable(edit draft: Draft, edit rng: Rng, tries: Int) {
 
   for _ in 0..tries {
     stuck = rng.choice(draft.attempt.unsettled) else return
-    next = Draft.of(changed(draft.lake, stuck, edit rng))
+    next = Draft.of(changed(draft.lake, stuck, edit rng), draft.level)
     if next.attempt.unsettled.size <= draft.attempt.unsettled.size + slack(edit rng) {
       draft = next
     }
   }
 
   if not draft.attempt.unsettled.is_empty() { fail GaveUp {} }
+}
+
+// Now and then a stall is let go, since some are placed where no other can follow them.
+const setback_odds = 100
+
+// Wanders among solvable puzzles until one has the stalls that its level calls for. This comes
+// before polishing, since few changes leave a polished puzzle solvable.
+fn add_stalls(edit draft: Draft, edit rng: Rng, tries: Int) {
+  claim draft.lake.limits() == (old draft).lake.limits()
+
+  cells = draft.lake.puzzle().grid.cells()
+  for _ in 0..tries {
+    if draft.stalls_lacking == 0 { return }
+    next = Draft.of(changed(draft.lake, cells[rng.below(cells.size)], edit rng), draft.level)
+    if not next.attempt.unsettled.is_empty() { continue }
+    if next.stalls_lacking <= draft.stalls_lacking or rng.below(setback_odds) == 0 { draft = next }
+  }
+
+  if draft.stalls_lacking > 0 { fail GaveUp {} }
 }
 
 const polishes_per_cell = 40
@@ -88,7 +133,7 @@ table size_appeal(size: Int) -> Int {
 
 fn sizes_appeal(puzzle: Puzzle) -> Int { puzzle.clues.sum(clue => size_appeal(clue.size)) }
 
-// Makes a solvable puzzle more interesting, by changes that leave it solvable.
+// Makes a solvable puzzle more interesting, by changes that leave it solvable and at its level.
 fn polish(edit draft: Draft, edit rng: Rng) {
   claim draft.lake.limits() == (old draft).lake.limits()
 
@@ -100,10 +145,9 @@ fn polish(edit draft: Draft, edit rng: Rng) {
     // Solving takes nearly all the time, so a change that spoils the sizes is dropped unsolved.
     margin = sizes_appeal(after) - sizes_appeal(before) + slack(edit rng)
     if after == before or margin < 0 { continue }
-    next = Draft.of(lake)
+    next = Draft.of(lake, draft.level)
+    if not next.attempt.unsettled.is_empty() or next.stalls_lacking > 0 { continue }
     new_insights = next.attempt.insights - draft.attempt.insights
-    if next.attempt.unsettled.is_empty() and margin + insight_appeal * new_insights >= 0 {
-      draft = next
-    }
+    if margin + insight_appeal * new_insights >= 0 { draft = next }
   }
 }

@@ -1,3 +1,5 @@
+import ./grader { reason_out }
+import ./level_model { model_grade }
 import ./model { all_answers, obeys_rules }
 
 fn land_of(made: Verified) -> Set<Cell> { Set.of(made.answer.islands.flat_map(island => island)) }
@@ -76,4 +78,44 @@ test "polishing gives a puzzle large islands, few 1s and some harder deductions"
   }
 
   expect large >= 5 and ones <= 10 and insights >= 25
+}
+
+// Being solved from the numbers alone, it takes the same steps, and so has the same key.
+test "a puzzle is at just the level asked for, by the model and when it's graded" {
+  (level, (side, least)) = (each(Level.all), each((5, 1), (7, 1), (8, 2)))
+  for seed in 0..3 {
+    recipe = Recipe { grid: Grid { width: side, height: side }, largest: 9, seed: u64(seed), level }
+    made = make(recipe)
+    grade = model_grade(made.puzzle) else panic("the model can't finish it")
+    expect grade.level == level and (level is :easy or grade.stalls >= least)
+    expect recipe.caption(made.puzzle).ends_with("seed {seed}, {grade.words()}")
+    expect made.steps.any(step => step.reason.is_hard) == (level is :hard)
+    expect reason_out(made.puzzle).steps == made.steps
+  }
+}
+
+test "a small puzzle of any level has one answer, or is given up" (
+  width: TinySide,
+  height: TinySide,
+  largest: Largest,
+  level: Level,
+  seed: u64,
+) {
+  recipe = Recipe { grid: Grid { width, height }, largest, seed, level }
+  made = make(recipe, patience: 50) catch GaveUp(_) { return }
+  expect all_answers(made.puzzle) == [land_of(made)] and model_grade(made.puzzle)?.level == level
+}
+
+test "a level that can't be had is given up, and no other takes its place" {
+  (side, largest, level) = each((2, 9, Level.hard), (6, 2, :medium))
+  recipe = Recipe { grid: Grid { width: side, height: side }, largest, seed: 1, level }
+  expect make(recipe) fails GaveUp {}
+}
+
+test "a tenth of the usual patience is enough for a level" {
+  level = each(Level.all)
+  for seed in 0..4 {
+    recipe = Recipe { grid: Grid { width: 10, height: 10 }, largest: 9, seed: u64(seed), level }
+    expect make(recipe, patience: usual_patience / 10) succeeds
+  }
 }

@@ -5,9 +5,15 @@ import ./grid { Grid }
 pub type Patience = u16
 
 // In a million runs, solving took at most 29 and breaking pools 11, so giving up suggests a bug.
+// Finding the stalls for a level took at most 79 in 6,000 runs, but some recipes can't have any.
 pub const usual_patience: Patience = 1000
 
 pub fn most_tries(grid: Grid, patience: Patience) -> Int { grid.width * grid.height * patience }
+
+// A grid of more than 150 cells needs no more stalls, so it gets no more tries to find them.
+pub fn most_stall_tries(grid: Grid, patience: Patience) -> Int {
+  min(grid.width * grid.height, 150) * patience
+}
 
 pub data GaveUp {}
 

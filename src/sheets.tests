@@ -120,10 +120,13 @@ test "on both sheets, everything is on the page, stands out, and is clear of the
   (width, height) = each((2, 2), (2, 12), (18, 2), (7, 6))
   made = made_for(width, height, 1)
   longest = Recipe { grid: made.puzzle.grid, largest: Int.max_value(), seed: u64.max_value() }
-  for sheet in [puzzle_sheet(made.puzzle, longest.caption()), key_sheet(made, longest.caption())] {
+  for sheet in [
+    puzzle_sheet(made.puzzle, longest.caption(made.puzzle)),
+    key_sheet(made, longest.caption(made.puzzle)),
+  ] {
     picture = picture_of(sheet.text())
     expect_legible(picture)
-    expect picture.words_in(picture.page).has(longest.caption())
+    expect picture.words_in(picture.page).has(longest.caption(made.puzzle))
   }
 }
 
