@@ -93,7 +93,14 @@ fn numbers(puzzle: Puzzle) -> Html {
   var labels = List<Html>()
   for clue in puzzle.clues {
     (x, y) = (left_of(clue.cell) + cell_size / 2, top_of(clue.cell) + cell_size / 2 + 7)
-    labels.push("<text class=\"number\" x=\"{x}\" y=\"{y}\">{clue.size}</text>\n")
+    if clue.size < 1000 {
+      labels.push("<text class=\"number\" x=\"{x}\" y=\"{y}\">{clue.size}</text>\n")
+    } else {
+      // Four digits would spill out of the cell at the usual size.
+      labels.push(
+        "<text class=\"number\" x=\"{x}\" y=\"{y - 2}\" font-size=\"14\">{clue.size}</text>\n"
+      )
+    }
   }
 
   "<g font-size=\"20\" font-weight=\"bold\" text-anchor=\"middle\">\n{labels}</g>\n"

@@ -17,13 +17,16 @@ const instructions = [
   "The water is all connected, and has no two-by-two block.",
 ]
 
-// This leaves room for the longest line of text, however narrow the grid is.
+// This leaves room for the longest line of text, however narrow the grid is. Only a caption that
+// ends in a level can need more.
 const least_text_width = 500
+const caption_letter_width = 7
 
 // The sheet to hand out, which gives nothing away.
 pub fn puzzle_sheet(puzzle: Puzzle, caption: Str) -> Html {
   board_width = puzzle.grid.width * cell_size
-  width = max(board_width, least_text_width) + 2 * margin
+  text_width = max(least_text_width, caption.size * caption_letter_width)
+  width = max(board_width, text_width) + 2 * margin
   var parts: List<Html> = [placed((width - board_width) / 2, header_height, blank_board(puzzle))]
   var y = header_height + puzzle.grid.height * cell_size + line_height
   for line in instructions {

@@ -130,6 +130,20 @@ test "on both sheets, everything is on the page, stands out, and is clear of the
   }
 }
 
+test "the longest caption that has a level fits on both sheets" {
+  made = solved(hard_puzzle)
+  caption = "2 x 1250, islands up to {Int.max_value()}, seed {u64.max_value()}, medium, 100 stalls"
+  for sheet in [puzzle_sheet(made.puzzle, caption), key_sheet(made, caption)] {
+    expect_legible(picture_of(sheet.text()))
+  }
+}
+
+test "any number that a file may have fits in its cell" {
+  var puzzle = puzzle_drawn("... .1. ...")
+  puzzle.clues[0].size = each(999, 1000, 2500)
+  expect_legible(picture_of(puzzle_sheet(puzzle, "").text()))
+}
+
 // Where a cell would be, if the frame were cut into equal squares.
 fn square_of(cell: Cell, grid: Grid, frame: Area) -> Area {
   side = (frame.right - frame.left) / F64(grid.width)
