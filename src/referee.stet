@@ -286,9 +286,9 @@ fn always_borders(
       or (not start.has(cell) and cell.neighbors().any(next => start.has(next)))
   }
 
-  wider = widened(start, next => is_open_to(k, next, puzzle, known, owners))
-  for next in wider {
-    if start.has(next) { continue }
+  var wider = copy start
+  shore = widen(edit wider, start.keys(), next => is_open_to(k, next, puzzle, known, owners))
+  for next in shore {
     var grown = copy start
     grown.add(next)
     if not always_borders(cell, grown, k, puzzle, known, owners) { return false }
@@ -361,7 +361,7 @@ fn room_of(k: Int, puzzle: Puzzle, known: Known, owners: Map<Cell, Int>) -> Set<
     }
   }
 
-  var room = piece_of(k, puzzle, known), size = room.size
+  var room = piece_of(k, puzzle, known), size = room.size, rim = room.keys()
   prove every island: List<Cell> {
     if could_grow_to(island, k, puzzle, known) { overlap(island, room) >= size }
   } by {
@@ -374,17 +374,24 @@ fn room_of(k: Int, puzzle: Puzzle, known: Known, owners: Map<Cell, Int>) -> Set<
       if could_grow_to(island, k, puzzle, known) { overlap(island, room) >= min(size, island.size) }
     }
 
-    wider = widened(room, cell => is_open_to(k, cell, puzzle, known, owners))
+    // Only the cells that were added last can lead anywhere new.
+    invariant every cell in room {
+      rim.has(cell) or every next: Cell {
+        if share_edge(cell, next) and is_open_to(k, next, puzzle, known, owners) { room.has(next) }
+      }
+    }
+
+    spec before = room
+    rim = widen(edit room, rim, cell => is_open_to(k, cell, puzzle, known, owners))
     prove every island: List<Cell> {
       if could_grow_to(island, k, puzzle, known) {
-        overlap(island, wider) >= min(size + 1, island.size)
+        overlap(island, room) >= min(size + 1, island.size)
       }
     } by {
       island_is_open(island, k, puzzle, known, owners)
-      widening_gains(island, room, wider)
+      widening_gains(island, before, room)
     }
 
-    room = wider
     size += 1
   }
 
@@ -398,20 +405,27 @@ fn is_open_to(k: Int, cell: Cell, puzzle: Puzzle, known: Known, owners: Map<Cell
     and cell.neighbors().all(next => not owners.has(next) or owners[next] == k)
 }
 
-fn widened(cells: Set<Cell>, is_open: fn(Cell) -> Bool) -> Set<Cell> {
-  claim every cell in cells { result.has(cell) }
-  claim every cell in cells {
+// Adds the open cells that are beside the rim, and returns those that are new.
+fn widen(edit cells: Set<Cell>, rim: [Cell], is_open: fn(Cell) -> Bool) -> List<Cell> {
+  claim every cell: Cell {
+    cells.has(cell) == ((old cells).has(cell) or result.has(cell))
+  }
+
+  claim every cell in result { not (old cells).has(cell) }
+  claim every cell in rim {
     every next: Cell {
-      if share_edge(cell, next) and is_open(next) { result.has(next) }
+      if share_edge(cell, next) and is_open(next) { cells.has(next) }
     }
   }
 
-  var wider = copy cells
-  for cell in cells {
+  var added = List<Cell>()
+  for cell in rim {
     for next in cell.neighbors() {
-      if not wider.has(next) and is_open(next) { wider.add(next) }
+      if cells.has(next) or not is_open(next) { continue }
+      cells.add(next)
+      added.push(next)
     }
   }
 
-  wider
+  added
 }
