@@ -33,3 +33,24 @@ expect_exit 1 "$PROGRAM" --out first.txt
 expect_exit 1 sh -c '"$PROGRAM" --width 4 --height 4 > /dev/full'
 expect_exit 0 "$PROGRAM" --help
 grep -q usage out
+
+# Prints a grid of this width and height, with one number at its top left.
+lone_number() {
+  awk -v width="$1" -v height="$2" -v number="$3" 'BEGIN {
+    for (at = 0; at < width * height; at++) printf "%s%s", at ? "." : number, (at + 1) % width ? " " : "\n"
+  }'
+}
+
+# The largest grids and numbers are graded.
+lone_number 50 50 2500 > square.txt
+expect_exit 0 "$PROGRAM" --grade square.txt --out graded
+test "$(head -n 1 out)" = "50 x 50, medium, 1 stall"
+lone_number 1250 2 1249 > strip.txt
+expect_exit 0 "$PROGRAM" --grade strip.txt
+lone_number 50 50 2499 > open.txt
+expect_exit 1 "$PROGRAM" --grade open.txt
+grep -q "2499 cells" err
+
+# A file may be a pipe, be huge, or not be text.
+expect_exit 0 sh -c '(echo 4 .; head -c 50000000 /dev/zero | tr "\0" " "; echo . .) | "$PROGRAM" --grade /dev/stdin'
+expect_exit 2 "$PROGRAM" --grade "$PROGRAM"
