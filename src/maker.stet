@@ -46,7 +46,9 @@ pub fn make(recipe: Recipe, patience: Patience = usual_patience) -> Verified use
   puzzle = draft.lake.puzzle()
   if recipe.level is some(level) {
     grade = grade_of(puzzle)
-    if grade.level != level or grade.stalls_lacking(level, recipe.grid) > 0 { fail GaveUp {} }
+    if grade.level != level or grade.stalls_lacking(level, recipe.grid) > 0 {
+      panic("the search lost its level")
+    }
   }
 
   verify(puzzle, draft.attempt.steps) else panic("the solver took an unforced step")

@@ -236,7 +236,27 @@ fn is_pooled_far_off(puzzle: Puzzle, known: Known, cell: Cell) -> Bool {
   supposed.water.add(cell)
   owners = known_owners(puzzle, supposed)
   var reached = Set<Cell>()
-  for k in 0..puzzle.clues.size { reached.add_all(room_of(k, puzzle, supposed, owners)) }
+  for k in 0..puzzle.clues.size {
+    invariant every done in 0..k {
+      every island: List<Cell> {
+        if could_grow_to(island, done, puzzle, supposed) {
+          every land in island { reached.has(land) }
+        }
+      }
+    }
+
+    reached.add_all(room_of(k, puzzle, supposed, owners))
+  }
+
+  prove every k in 0..puzzle.clues.size {
+    every island: List<Cell> {
+      if could_grow_to(island, k, puzzle, known) and not island.has(cell) {
+        could_grow_to(island, k, puzzle, supposed)
+      }
+    }
+  }
+
+  prove every far: Cell { reached.has(far) or is_cut_off_by(cell, far, puzzle, known) }
   puzzle.grid.cells().any(corner => {
     corner.block().all(far => puzzle.grid.has(far) and not reached.has(far))
   })
@@ -278,6 +298,14 @@ fn always_borders(
   }
 
   if start.size >= puzzle.clues[k].size {
+    prove every way: List<Cell> {
+      if is_way(way, k, puzzle, known) and includes(way, start) {
+        every land in way { start.has(land) }
+      }
+    } by {
+      subset_overlaps_fully(way, start)
+    }
+
     leaves_out_land = start.any(land => {
       land.neighbors().any(next => known.land.has(next) and not start.has(next))
     })
@@ -288,9 +316,28 @@ fn always_borders(
 
   var wider = copy start
   shore = widen(edit wider, start.keys(), next => is_open_to(k, next, puzzle, known, owners))
-  for next in shore {
+  prove every way: List<Cell> {
+    if is_way(way, k, puzzle, known) and includes(way, start) { shore.any(next => way.has(next)) }
+  } by {
+    island_is_open(way, k, puzzle, known, owners)
+    larger_island_crosses(way, start, wider)
+  }
+
+  for at, next in shore {
+    invariant every way: List<Cell> {
+      if is_way(way, k, puzzle, known) and includes(way, start) {
+        every tried in shore[..at] {
+          if way.has(tried) { borders(way, cell) }
+        }
+      }
+    }
+
     var grown = copy start
     grown.add(next)
+    prove every way: List<Cell> {
+      if includes(way, start) and way.has(next) { includes(way, grown) }
+    }
+
     if not always_borders(cell, grown, k, puzzle, known, owners) { return false }
   }
 

@@ -82,6 +82,7 @@ spec fn Solver.unknowns(self) -> Int { @chart.marks.count(mark => mark is :unkno
 
 fn Solver.settle(edit self, spots: [Int], reason: Reason, edit steps: List<Step>) {
   claim @unknowns() <= (old self).unknowns()
+  claim if spots.is_empty() { @chart == old @chart }
   claim if spots.size > 0 and (old self).chart.has_marked(spots, :unknown) {
     @unknowns() < (old self).unknowns()
   }

@@ -104,3 +104,21 @@ proof fn widening_gains(island: [Cell], room: Set<Cell>, wider: Set<Cell>) {
     connected_is_undivided(island, cell => room.has(cell))
   }
 }
+
+// An island that starts in some cells, and has more than they do, goes on into those around them.
+proof fn larger_island_crosses(island: [Cell], cells: Set<Cell>, wider: Set<Cell>) {
+  require island.size > cells.size, island.all_distinct(cell => cell)
+  require is_connected(island), cells.has(island[0])
+  require every a in island {
+    every b in island {
+      if cells.has(a) and share_edge(a, b) { wider.has(b) }
+    }
+  }
+
+  claim any cell in island { wider.has(cell) and not cells.has(cell) }
+
+  if not island.any(cell => wider.has(cell) and not cells.has(cell)) {
+    connected_is_undivided(island, cell => cells.has(cell))
+    pigeonhole(island, cell => cell, cells.keys())
+  }
+}
