@@ -153,6 +153,8 @@ fn run_grader(puzzle: Puzzle, name: Str, options: Options) {
 }
 
 fn read_puzzle(path: Path) -> Puzzle {
+  claim never uses files except [files.read]
+
   var reading = Reading.new()
   io.open(path).read_with(chunk => reading.add(chunk))
   reading.finish()

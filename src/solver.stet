@@ -58,7 +58,7 @@ type Solver {
   pieces: List<Piece>,
   piece_at: List<Int>,
 
-  // The three easy rules only look where something has changed since they last did.
+  // The first three rules only look where something has changed since they last did.
   shores_to_check: List<Int>,      // pieces that have grown
   pools_to_check: List<Int> = [],  // spots of new water
   exits_to_check: List<Int>,       // pieces that have grown, or lost an exit
