@@ -41,5 +41,6 @@
 - In a graded file, a carriage return is dropped wherever it is, and a number may have zeros in
   front. A tab, a byte-order mark or a blank line between rows is a fault. The first faulty line is
   named, counting any skipped caption, and a row is ragged if it differs from the first row.
+- A graded file may be a pipe, and of any size. One that never ends is read until it's stopped.
 - The exit code is 2 for a bad option, or a file that's unreadable or malformed. It's 1 if the search
   gives up, reasoning doesn't finish a graded puzzle, or the output can't be printed or saved.

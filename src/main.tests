@@ -163,6 +163,25 @@ test "the README's example" with scenarios {
   })
 }
 
+test "the README's example of a level" with scenarios {
+  expected = """
+    7 x 7, islands up to 9, seed 1, hard, 2 stalls
+
+    . . . . . . .
+    . 3 . . 2 . 4
+    . . . . . . .
+    . 1 . . . . .
+    . . 5 . . . .
+    . . . . . . 2
+    . . . . . . .
+
+    """
+  with_tool(() => {
+    expect run_command("--width 7 --height 7 --seed 1 --level hard")
+      == CommandResult { stdout: expected }
+  })
+}
+
 // So should one that only alters the puzzles of long seeds, or of other values of --largest.
 test "other recipes give the puzzles that they used to" with scenarios {
   with_tool(() => {
