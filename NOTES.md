@@ -1,9 +1,10 @@
 # Notes
 
 ## Open questions about the spec
-- Should a puzzle that's too hard to grade be searched for a contradiction? It isn't. "No answer" is
-  said when the numbers add up to more than the grid, or the settled cells already break a rule. A
-  puzzle that's impossible in some deeper way is reported as unsettled.
+- When should a set be given up? The ticket passes over seeds without limit, but some sets can't be
+  filled: a 2 by 2 grid gives four puzzles, and no hard one. Rule 9 comes first, so the run exits
+  with 1 after a long stretch of seeds with nothing new, as set out below. A later seed might still
+  have filled the set.
 
 ## Rules that must always hold
 1. Each island contains one number, and that number is how many cells it has.
@@ -15,17 +16,24 @@
 6. The same options and seed give me the same puzzle again.
 7. I can read the key, and what its legend says about a cell's letter is true of that cell.
 8. My puzzle has the width and height that I asked for, and no number above `--largest`.
-9. The search always ends.
+9. The search always ends, for a set too.
 10. The level and stalls in my caption are true: that level's reasons finish my puzzle, and the
     level below doesn't. Grading a puzzle that I made gives the same level and stalls.
 11. With `--level`, I get just that level, with enough stalls, or no puzzle at all.
 12. My key uses only the reasons of its puzzle's level, and coast and far pool only at a stall.
 13. No file that I grade makes the program crash.
+14. No puzzle comes twice in my set.
+15. I can make any one puzzle of a set again, with the same text and sheets, from the options and
+    seed in its caption.
+16. With `--count`, I get just that many puzzles, or none is printed.
 
 ## Other rules that a user would notice
 - The search may stretch, trim or regrow islands, as well as move their numbers.
 - The search gives up if any of its random loops takes 1,000 tries for each cell of the grid. The
   loop that looks for a level's stalls counts only the first 150 cells.
+- A set is given up if, since its last new puzzle, 5,000 seeds have repeated one, or too many have
+  found none. Too many is 100,000 divided by the square of the number of cells, but from 10 to 500.
+  The message says how many puzzles were found, and no sheet is saved.
 - `--largest` is a ceiling, and not a target.
 - A long search prints nothing until it's done, not even a picked seed.
 - A step settles one cell. The snapshots come after a quarter, a half and three quarters of the
@@ -37,6 +45,11 @@
   be graded makes no folder.
 - A sheet that can't be saved is reported before the search, unless it's for lack of room. Then the
   puzzle isn't printed, and the handout may be left without its key.
+- For a set, only the folder is checked before the search, since a seed that's passed over needs no
+  sheets. A puzzle's names are checked as soon as it's found, and nothing is saved until the set is
+  whole. Lack of room may leave some of its sheets.
+- "No answer" is said when a graded puzzle's numbers add up to more than the grid, or the settled
+  cells already break a rule. One that's impossible in some deeper way is reported as unsettled.
 - For coast, a number lacks whatever isn't yet joined to it, and a way is the whole island.
 - In a graded file, a carriage return is dropped wherever it is, and a number may have zeros in
   front. A tab, a byte-order mark or a blank line between rows is a fault. The first faulty line is
