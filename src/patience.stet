@@ -15,6 +15,16 @@ pub fn most_stall_tries(grid: Grid, patience: Patience) -> Int {
   min(grid.width * grid.height, 150) * patience
 }
 
+// How many seeds may repeat a puzzle of a set before a new one comes. Only tiny grids get near this,
+// and they take a few milliseconds each.
+pub const most_repeats = 5000
+
+// How many seeds may find no puzzle before a new one comes. On a tiny grid that's quick, and may
+// happen to nine seeds in ten. On a large one it's slow, and rare unless the level can't be had.
+pub fn most_barren_seeds(grid: Grid) -> Int {
+  (100_000 / (grid.width * grid.height).pow(2)).clamp(10, 500)
+}
+
 pub data GaveUp {}
 
 pub GaveUp is Shown {
