@@ -1,4 +1,4 @@
-// The command: reads the options, makes or grades a puzzle, and prints it.
+// The command: reads the options, makes puzzles or grades one, and prints them.
 import cli
 import io
 import markup
@@ -10,8 +10,11 @@ import ./maker { Recipe, make }
 import ./reading { Malformed, Reading }
 import ./referee { Verified }
 import ./rules { Puzzle }
+import ./sets { Made, PuzzleSet }
 import ./sheets { key_sheet, puzzle_sheet }
 import ./text { puzzle_text }
+
+type Count = Int where 1 <= it <= 50
 
 // Makes a shading puzzle (Nurikabe) that can be solved without guessing, or grades your own.
 data Options {
@@ -20,14 +23,19 @@ data Options {
   largest: Largest?,  // the most cells that an island may have (9 by default)
   seed: u64?,         // makes the same puzzle again; without it, one is picked at random
   level: Level?,      // makes a puzzle of just this level
+  count: Count?,      // makes this many different puzzles, taking the seeds in order
   grade: cli.File?,   // grades the puzzle in this file, and makes none
   out: cli.File?,     // also saves the puzzle and its key in this folder, as SVG
 }
   where (width else usual_side) * (height else usual_side) <= most_cells,
     "--width times --height can be at most 2,500",
     grade is none
-      or (width is none and height is none and largest is none and seed is none and level is none),
-    "--grade takes no other option but --out"
+      or (width is none
+        and height is none
+        and largest is none
+        and seed is none
+        and level is none
+        and count is none), "--grade takes no other option but --out"
 
 Options is cli.Cli {
   level as "--level", grade as "--grade FILE", out as "-o --out FOLDER"
@@ -64,53 +72,91 @@ claim never uses Stdout except [run, run_grader, cli.read, cli.report]
 claim never uses files except [run, run_grader, read_puzzle]
 
 fn run(options: Options) {
-  // All that's printed is the caption, and a puzzle that the referee accepted and the options fit.
+  // All that's printed is the puzzles that were made, each under its own caption.
   claim if succeeds {
-    any make(recipe) returned made {
-      is_as_asked(made.puzzle, options)
-        and io.printed() == printout(recipe.caption(made.puzzle), made.puzzle).bytes
+    any make_all(asked) returned puzzles {
+      asked == options and io.printed() == printouts(puzzles).bytes
     }
   }
 
-  // There's one search. Its recipe, which the captions and the names show, is the one asked for.
-  claim make.calls.size <= 1
-  claim before make(recipe) {
-    recipe.level == options.level
-      and recipe.largest == (options.largest else 9)
-      and (options.seed is none or options.seed == recipe.seed)
-  }
+  claim make_all.calls.size <= 1
+  claim never uses make except [make_all]
+  claim before io.write_stdout(_) { make_all returned _ }
 
-  // With --out, both sheets are saved. They're drawn from that puzzle, and only one is the key.
+  // With --out, both sheets of each are saved. They're drawn from that puzzle, and only one is the
+  // key.
   claim never uses files except [prepare_folder, save]
   claim before save(sheet, _, name, picture) {
-    any make(recipe) returned made {
-      name == recipe.name()
-        and picture == match sheet {
-          :puzzle => puzzle_sheet(made.puzzle, recipe.caption(made.puzzle))
-          :key => key_sheet(made, recipe.caption(made.puzzle))
-        }
+    any make_all(_) returned puzzles {
+      any made in puzzles {
+        name == made.recipe.name()
+          and picture == match sheet {
+            :puzzle => puzzle_sheet(made.verified.puzzle, made.caption())
+            :key => key_sheet(made.verified, made.caption())
+          }
+      }
     }
   }
 
   claim if succeeds and options.out is not none {
-    save(sheet: :puzzle) returned _ and save(sheet: :key) returned _
+    any make_all(_) returned puzzles {
+      every made in puzzles {
+        save(sheet: :puzzle, name: made.recipe.name()) returned _
+          and save(sheet: :key, name: made.recipe.name()) returned _
+      }
+    }
   }
 
-  recipe = Recipe {
+  puzzles = make_all(options)
+  if options.out is some(folder) {
+    for made in puzzles {
+      save_sheets(made.verified, made.caption(), folder.path(), made.recipe.name())
+    }
+  }
+
+  io.write_stdout(printouts(puzzles))
+}
+
+// Makes the one puzzle or the set that the options ask for, and checks that its sheets can be
+// saved.
+fn make_all(options: Options) -> List<Made> {
+  claim if succeeds { result.size == (options.count else 1) }
+  claim if succeeds {
+    every made in result { is_as_asked(made.verified.puzzle, options) }
+  }
+
+  // Without --count there's one search. Its recipe, which the captions and the names show, is the
+  // one asked for, and a set's recipes differ from that only in their seeds.
+  claim if options.count is none { make.calls.size <= 1 }
+  claim before make(recipe) {
+    recipe.level == options.level
+      and recipe.largest == (options.largest else 9)
+      and (options.seed is none
+        or options.seed == recipe.seed
+        or (options.count is not none and make called))
+  }
+
+  first = Recipe {
     grid: Grid { width: options.width else usual_side, height: options.height else usual_side },
     largest: options.largest else usual_largest,
     seed: options.seed else u64(Random.below(picked_seeds)),
     level: options.level,
   }
 
-  // This comes first, so that nobody waits through a long search to learn of a bad folder.
-  if options.out is some(folder) { prepare_folder(folder.path(), recipe.name()) }
-  made = make(recipe)
-  if options.out is some(folder) {
-    save_sheets(made, recipe.caption(made.puzzle), folder.path(), recipe.name())
+  count = options.count else {
+    // This comes first, so that nobody waits through a long search to learn of a bad folder.
+    if options.out is some(folder) { prepare_folder(folder.path(), first.name()) }
+    return [Made.of(first)]
   }
 
-  io.write_stdout(printout(recipe.caption(made.puzzle), made.puzzle))
+  // A seed that's passed over needs no sheets, so a name isn't checked until it has a puzzle.
+  var set = PuzzleSet.new(first)
+  for at in 0..count {
+    set.add_next()
+    if options.out is some(folder) { prepare_folder(folder.path(), set.members[at].recipe.name()) }
+  }
+
+  set.members
 }
 
 fn run_grader(puzzle: Puzzle, name: Str, options: Options) {
@@ -168,6 +214,10 @@ fn stem(path: Str) -> Str {
 }
 
 fn printout(caption: Str, puzzle: Puzzle) -> Text { "{caption}\n\n{puzzle_text(puzzle)}" }
+
+fn printouts(puzzles: [Made]) -> Text {
+  puzzles.map(made => printout(made.caption(), made.verified.puzzle)).join("\n")
+}
 
 type Sheet = puzzle | key
 

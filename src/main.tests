@@ -25,7 +25,7 @@ test "an option that's out of range is refused by name" with scenarios {
   with_tool(() => {
     for arguments in [
       "--width 1", "--height 0", "--width 1251", "--width 65536", "--largest 1", "--seed -1",
-      "--seed x", "--level tricky",
+      "--seed x", "--level tricky", "--count 0", "--count 51",
     ] {
       result = run_command(arguments)
       expect result.exit_code == 2 and result.stdout == ""
@@ -286,7 +286,7 @@ test "a file that's malformed or can't be read is refused" with scenarios {
 }
 
 test "--grade refuses any option but --out, even with its usual value" with scenarios {
-  option = each("--width 10", "--height 10", "--largest 9", "--seed 1", "--level easy")
+  option = each("--width 10", "--height 10", "--largest 9", "--seed 1", "--level easy", "--count 1")
   with_tool(() => {
     expect graded("4 .\n. .\n").exit_code == 0
     result = run_command("--grade ours.txt {option}")
@@ -322,5 +322,199 @@ test "a level that isn't found is given up" with scenarios {
   with_tool(() => {
     expect run_command("--width 2 --height 2 --level hard --seed 1")
       == CommandResult { exit_code: 1, stderr: "islands: {GaveUp {}}\n" }
+  })
+}
+
+test "--count prints the puzzles of the seeds in order, with a blank line between them"
+    with scenarios {
+  expected = """
+    7 x 7, islands up to 9, seed 1
+
+    . . . . . . .
+    . . 4 . . . .
+    . . . . . . .
+    . . . . 2 . .
+    . . . . . . 3
+    6 . . . . 4 .
+    . . . . . . .
+
+    7 x 7, islands up to 9, seed 2
+
+    . . 3 . 2 . .
+    3 . . . . . .
+    . . . . . . .
+    . . . . 3 . .
+    . 2 . . . 4 .
+    3 . . . . . .
+    . . . . . . .
+
+    7 x 7, islands up to 9, seed 3
+
+    . . . 2 . . .
+    . . . . 2 . .
+    . . . . . . .
+    3 . 5 . . . .
+    . 2 . . . 3 .
+    . . . . . . .
+    . . . . . . .
+
+    """
+  with_tool(() => {
+    expect run_command("--width 7 --height 7 --seed 1 --count 3")
+      == CommandResult { stdout: expected }
+  })
+}
+
+test "--count with --out saves both sheets of each puzzle" with scenarios {
+  expected = """
+    6 x 6, islands up to 9, seed 5, hard, 3 stalls
+
+    . . 4 . . 4
+    . . . . . .
+    . . . . . .
+    3 . . . . 3
+    . . . . . .
+    . . . . . 4
+
+    6 x 6, islands up to 9, seed 6, hard, 2 stalls
+
+    . 5 . . . .
+    . . . . . .
+    . . . . . 4
+    3 . 2 . . .
+    . . . 3 . .
+    . . . . . 2
+
+    """
+  with_tool(() => {
+    expect run_command("--width 6 --height 6 --level hard --seed 5 --count 2 --out sheets")
+      == CommandResult {
+        stdout: expected,
+        stderr: "saved sheets/6x6-9-5-hard-puzzle.svg\nsaved sheets/6x6-9-5-hard-key.svg\n"
+          + "saved sheets/6x6-9-6-hard-puzzle.svg\nsaved sheets/6x6-9-6-hard-key.svg\n",
+      }
+  })
+}
+
+test "a seed whose puzzle is already in the set is passed over in silence" with scenarios {
+  expected = """
+    4 x 4, islands up to 9, seed 1
+
+    . . 3 .
+    . . . .
+    2 . . .
+    . . . .
+
+    4 x 4, islands up to 9, seed 2
+
+    2 . 1 .
+    . . . .
+    . . . .
+    . 3 . .
+
+    4 x 4, islands up to 9, seed 4
+
+    2 . . .
+    . . . .
+    . . . .
+    . 2 . 3
+
+    """
+  with_tool(() => {
+    expect run_command("--width 4 --height 4 --seed 1 --count 3")
+      == CommandResult { stdout: expected }
+  })
+}
+
+test "so is a first seed that finds no puzzle, even with --count 1" with scenarios {
+  expected = """
+    3 x 4, islands up to 9, seed 15, hard, 1 stall
+
+    4 . .
+    . . .
+    . . 1
+    . . .
+
+    """
+  with_tool(() => {
+    options = "--width 3 --height 4 --level hard --seed 13"
+    expect run_command("{options} --count 1") == CommandResult { stdout: expected }
+    expect run_command(options) == CommandResult { exit_code: 1, stderr: "islands: {GaveUp {}}\n" }
+  })
+}
+
+test "a set goes on from the largest seed to 0" with scenarios {
+  expected = """
+    5 x 5, islands up to 4, seed 18446744073709551615
+
+    4 . . . .
+    . . . 2 .
+    . . . . .
+    . . 2 . .
+    . . . . .
+
+    5 x 5, islands up to 4, seed 0
+
+    . . . . .
+    4 . . . .
+    . . . 2 .
+    2 . . . .
+    . . . . 3
+
+    """
+  with_tool(() => {
+    expect run_command("--width 5 --height 5 --largest 4 --seed 18446744073709551615 --count 2")
+      == CommandResult { stdout: expected }
+  })
+}
+
+// Returns the options that a caption such as "4 x 5, islands up to 9, seed 1, easy, 0 stalls"
+// gives.
+fn options_in(caption: Str) -> Text {
+  words = caption.replace(",", "").words().map(word => Text(word))
+  level = if words.get(9) is some(name) { " --level {name}" } else { "" }
+  "--width {words[0]} --height {words[2]} --largest {words[6]} --seed {words[8]}{level}"
+}
+
+test "each puzzle of a set is different, and its caption makes the same text and sheets again"
+    with scenarios {
+  options = each(
+    "--width 3 --height 3 --largest 4 --seed 1",
+    "--width 3 --height 4 --level hard --seed 13",
+    "--width 4 --height 3 --level easy",
+  )
+  with_tool(() => {
+    set = run_command("{options} --count 8 --out set")
+    parts = set.stdout.split_text("\n\n").map(part => Text(part.trim_end()))
+    expect set.exit_code == 0 and parts.size == 16
+    expect Set.of(parts.chunks(2).map(pair => pair[1])).size == 8
+
+    alone = parts.chunks(2).map(pair => run_command("{options_in(pair[0])} --out alone").stdout)
+    expect set.stdout == alone.join("\n")
+    expect io.list_names("set") == io.list_names("alone") and io.list_names("set").size == 16
+    for name in io.list_names("set") { expect read_file("set/{name}") == read_file("alone/{name}") }
+  })
+}
+
+test "a set that can't be filled is given up, and none of it is printed or saved" with scenarios {
+  set_time_limit(120s)
+  (options, message) = each(
+    ("--count 5", "after finding 4 different puzzles"),
+    ("--count 1 --level hard", "without finding a puzzle"),
+  )
+  with_tool(() => {
+    expect run_command("--width 2 --height 2 --seed 1 {options} --out club") == CommandResult {
+      exit_code: 1,
+      stderr: "islands: the search gave up {message}, so try other options\n",
+    }
+
+    expect (io.list_names("club") catch io.Error { reason: :missing, .. } { [] }).is_empty()
+  })
+}
+
+test "--grade still reads one puzzle, and not a set" with scenarios {
+  with_tool(() => {
+    result = graded(run_command("--width 4 --height 4 --seed 1 --count 2").stdout)
+    expect result.exit_code == 2 and result.stdout == ""
   })
 }

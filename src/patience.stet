@@ -15,8 +15,8 @@ pub fn most_stall_tries(grid: Grid, patience: Patience) -> Int {
   min(grid.width * grid.height, 150) * patience
 }
 
-// How many seeds may repeat a puzzle of a set before a new one comes. Only tiny grids get near this,
-// and they take a few milliseconds each.
+// How many seeds may repeat a puzzle of a set before a new one comes. Only tiny grids get near
+// this, and they take a few milliseconds each.
 pub const most_repeats = 5000
 
 // How many seeds may find no puzzle before a new one comes. On a tiny grid that's quick, and may

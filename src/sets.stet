@@ -10,6 +10,8 @@ pub type Made { pub readonly recipe: Recipe, pub readonly verified: Verified }
 
 pub fn Made.of(recipe: Recipe) -> Made { Made { recipe, verified: make(recipe) } }
 
+pub fn Made.caption(self) -> Text { @recipe.caption(@verified.puzzle) }
+
 // The puzzles in the order that they were found, and the recipe to try next.
 pub type PuzzleSet { pub readonly members: List<Made>, pub readonly next: Recipe }
 

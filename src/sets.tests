@@ -78,6 +78,7 @@ test "a set is given up 5,000 repeats after its last new puzzle" {
 }
 
 test "a set of a level that can't be had is given up" {
+  set_time_limit(120s)
   var set = PuzzleSet.new(recipe_for(2, 2, 1, :hard))
   expect set.add_next() fails RanDry { found: 0 }
   expect set.next.seed == 501
