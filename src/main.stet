@@ -85,7 +85,7 @@ fn run(options: Options) {
 
   // With --out, both sheets of each are saved. They're drawn from that puzzle, and only one is the
   // key.
-  claim never uses files except [prepare_folder, save]
+  claim never uses files except [prepare_folder, prepare_for_set, save]
   claim before save(sheet, _, name, picture) {
     any make_all(_) returned puzzles {
       any made in puzzles {
@@ -150,6 +150,7 @@ fn make_all(options: Options) -> List<Made> {
   }
 
   // A seed that's passed over needs no sheets, so a name isn't checked until it has a puzzle.
+  if options.out is some(folder) { prepare_for_set(folder.path()) }
   var set = PuzzleSet.new(first)
   for at in 0..count {
     set.add_next()
@@ -228,13 +229,22 @@ fn Sheet.path_in(self, folder: Path, name: Str) -> Path {
 
 type CalledOff {}
 
-// Makes the folder, and fails if a sheet couldn't be saved there. A save that's called off before
-// it writes anything meets the same refusals as a real one, and leaves any old file as it was.
+// A save that's called off before it writes anything meets the same refusals as a real one, and
+// leaves any old file as it was.
+fn rehearse_save(path: Path) {
+  io.save_with(path, _ => fail CalledOff {}) catch CalledOff(_) {}
+}
+
+// Makes the folder, and fails if a sheet couldn't be saved there.
 fn prepare_folder(folder: Path, name: Str) {
   io.make_folders(folder)
-  for sheet in Sheet.all {
-    io.save_with(sheet.path_in(folder, name), _ => fail CalledOff {}) catch CalledOff(_) {}
-  }
+  for sheet in Sheet.all { rehearse_save(sheet.path_in(folder, name)) }
+}
+
+// Makes the folder, and fails if it takes no new files. It tries a name that no sheet has.
+fn prepare_for_set(folder: Path) {
+  io.make_folders(folder)
+  rehearse_save("{folder}/.islands-trial") catch e { fail io.error(folder, e.reason) }
 }
 
 fn save_sheets(made: Verified, caption: Str, folder: Path, name: Str) {

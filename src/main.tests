@@ -508,7 +508,7 @@ test "a set that can't be filled is given up, and none of it is printed or saved
       stderr: "islands: the search gave up {message}, so try other options\n",
     }
 
-    expect (io.list_names("club") catch io.Error { reason: :missing, .. } { [] }).is_empty()
+    expect io.list_names("club").is_empty()
   })
 }
 
@@ -516,5 +516,58 @@ test "--grade still reads one puzzle, and not a set" with scenarios {
   with_tool(() => {
     result = graded(run_command("--width 4 --height 4 --seed 1 --count 2").stdout)
     expect result.exit_code == 2 and result.stdout == ""
+  })
+}
+
+// This grid's search would take far longer than a test may.
+test "a folder that can't hold a set is reported before the search" with scenarios {
+  with_tool(() => {
+    write_file("taken", "a file")
+    io.make_folders("locked")
+    file_details.chmod("locked", 0o555)
+    for folder in ["taken", "locked"] {
+      result = run_command("--width 50 --height 50 --count 50 --out {folder}")
+      expect result.exit_code == 1 and result.stdout == ""
+      expect result.stderr.starts_with("islands: \"{folder}\": ")
+    }
+  })
+}
+
+test "whatever is in the way of a seed that's passed over doesn't matter" with scenarios {
+  obstacle = each(Obstacle.all)
+  (options, name, saved) = each(
+    ("--width 4 --height 4 --seed 1 --count 3", "4x4-9-3-key.svg", 6),
+    ("--width 3 --height 4 --level hard --seed 13 --count 1", "3x4-9-13-hard-key.svg", 2),
+  )
+  with_tool(() => {
+    io.make_folders("club")
+    obstacle.put_at("club/{name}")
+    result = run_command("{options} --out club")
+    expect result.exit_code == 0 and result.stdout == run_command(options).stdout
+    expect io.list_names("club").size == saved + 1
+  })
+}
+
+// The set can't be filled, so the obstacle would go unreported if it were only met at the end.
+test "whatever is in the way of a set's sheet is reported once its puzzle is found" with scenarios {
+  (obstacle, name) = (each(Obstacle.all), each("2x2-9-1-puzzle.svg", "2x2-9-2-key.svg"))
+  with_tool(() => {
+    io.make_folders("club")
+    obstacle.put_at("club/{name}")
+    result = run_command("--width 2 --height 2 --seed 1 --count 5 --out club")
+    expect result.exit_code == 1 and result.stdout == "" and result.stderr.contains(name)
+    expect io.list_names("club") == [name]
+  })
+}
+
+test "a disk that fills up partway through a set is reported, and nothing is printed"
+    with scenarios {
+  with_tool(() => {
+    expect run_command("--width 4 --height 4 --seed 1 --out one").exit_code == 0
+    room = io.list_names("one").sum(name => io.read("one/{name}").size) + 1000
+    main_host().edit_disk(disk => disk.free_bytes = room)
+    result = run_command("--width 4 --height 4 --seed 1 --count 3 --out club")
+    expect result.exit_code == 1 and result.stdout == "" and result.stderr.contains("islands: ")
+    expect io.list_names("club") == io.list_names("one")
   })
 }
