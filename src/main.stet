@@ -10,7 +10,7 @@ import ./maker { Recipe, make }
 import ./reading { Malformed, Reading }
 import ./referee { Verified }
 import ./rules { Puzzle }
-import ./sets { Made, PuzzleSet }
+import ./sets { Made, PuzzleSet, are_different }
 import ./sheets { key_sheet, puzzle_sheet }
 import ./text { puzzle_text }
 
@@ -54,6 +54,10 @@ spec fn is_as_asked(puzzle: Puzzle, options: Options) -> Bool {
     and every clue in puzzle.clues { clue.size <= (options.largest else 9) }
 }
 
+spec fn has_both_sheets(name: Str) -> Bool {
+  save(sheet: :puzzle, name: name) returned _ and save(sheet: :key, name: name) returned _
+}
+
 claim before run(options) {
   any cli.read<Options>(_, _, _, _, _) returned asked { options == asked }
 }
@@ -81,7 +85,10 @@ fn run(options: Options) {
 
   claim make_all.calls.size <= 1
   claim never uses make except [make_all]
+
+  // Nothing is printed until every puzzle has been made, and any sheets have been saved.
   claim before io.write_stdout(_) { make_all returned _ }
+  claim before save(_, _, _, _) { io.write_stdout never called }
 
   // With --out, both sheets of each are saved. They're drawn from that puzzle, and only one is the
   // key.
@@ -100,16 +107,15 @@ fn run(options: Options) {
 
   claim if succeeds and options.out is not none {
     any make_all(_) returned puzzles {
-      every made in puzzles {
-        save(sheet: :puzzle, name: made.recipe.name()) returned _
-          and save(sheet: :key, name: made.recipe.name()) returned _
-      }
+      every made in puzzles { has_both_sheets(made.recipe.name()) }
     }
   }
 
   puzzles = make_all(options)
   if options.out is some(folder) {
-    for made in puzzles {
+    for at, made in puzzles {
+      invariant every done in puzzles[..at] { has_both_sheets(done.recipe.name()) }
+
       save_sheets(made.verified, made.caption(), folder.path(), made.recipe.name())
     }
   }
@@ -120,7 +126,10 @@ fn run(options: Options) {
 // Makes the one puzzle or the set that the options ask for, and checks that its sheets can be
 // saved.
 fn make_all(options: Options) -> List<Made> {
-  claim if succeeds { result.size == (options.count else 1) }
+  claim if succeeds {
+    result.size == (options.count else 1) and are_different(result)
+  }
+
   claim if succeeds {
     every made in result { is_as_asked(made.verified.puzzle, options) }
   }
@@ -134,6 +143,14 @@ fn make_all(options: Options) -> List<Made> {
       and (options.seed is none
         or options.seed == recipe.seed
         or (options.count is not none and make called))
+  }
+
+  claim if succeeds {
+    every made in result {
+      made.recipe.level == options.level
+        and made.recipe.largest == (options.largest else 9)
+        and (options.seed is none or options.seed == made.recipe.seed or options.count is not none)
+    }
   }
 
   first = Recipe {
@@ -217,6 +234,10 @@ fn stem(path: Str) -> Str {
 fn printout(caption: Str, puzzle: Puzzle) -> Text { "{caption}\n\n{puzzle_text(puzzle)}" }
 
 fn printouts(puzzles: [Made]) -> Text {
+  claim if puzzles is [only] {
+    result == printout(only.recipe.caption(only.verified.puzzle), only.verified.puzzle)
+  }
+
   puzzles.map(made => printout(made.caption(), made.verified.puzzle)).join("\n")
 }
 
