@@ -31,7 +31,7 @@
 - The search may stretch, trim or regrow islands, as well as move their numbers.
 - The search gives up if any of its random loops takes 1,000 tries for each cell of the grid. The
   loop that looks for a level's stalls counts only the first 150 cells.
-- A set is given up if, since its last new puzzle, 5,000 seeds have repeated one, or too many have
+- A set is given up if, since its last new puzzle, 10,000 seeds have repeated one, or too many have
   found none. Too many is 100,000 divided by the square of the number of cells, but from 10 to 500.
   The message says how many puzzles were found, and no sheet is saved.
 - `--largest` is a ceiling, and not a target.

@@ -17,7 +17,7 @@ pub fn most_stall_tries(grid: Grid, patience: Patience) -> Int {
 
 // How many seeds may repeat a puzzle of a set before a new one comes. Only tiny grids get near
 // this, and they take a few milliseconds each.
-pub const most_repeats = 5000
+pub const most_repeats = 10_000
 
 // How many seeds may find no puzzle before a new one comes. On a tiny grid that's quick, and may
 // happen to nine seeds in ten. On a large one it's slow, and rare unless the level can't be had.

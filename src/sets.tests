@@ -70,11 +70,12 @@ test "a turned or mirrored puzzle is different" {
     == [". .\n. 1\n", ". .\n1 .\n", ". 1\n. .\n", "1 .\n. .\n"]
 }
 
-test "a set is given up 5,000 repeats after its last new puzzle" {
+test "a set is given up 10,000 repeats after its last new puzzle" {
+  set_time_limit(120s)
   var set = set_of(recipe_for(2, 2, 1), 4)
   start = set.next.seed
   expect set.add_next() fails RanDry { found: 4 }
-  expect set.next.seed == start + 5000
+  expect set.next.seed == start + 10_000
 }
 
 test "a set of a level that can't be had is given up" {

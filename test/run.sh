@@ -54,3 +54,17 @@ grep -q "2499 cells" err
 # A file may be a pipe, be huge, or not be text.
 expect_exit 0 sh -c '(echo 4 .; head -c 50000000 /dev/zero | tr "\0" " "; echo . .) | "$PROGRAM" --grade /dev/stdin'
 expect_exit 2 "$PROGRAM" --grade "$PROGRAM"
+
+# The largest set is made and saved, and its last puzzle can be made again.
+expect_exit 0 "$PROGRAM" --width 7 --height 7 --seed 1 --count 50 --out set
+test "$(grep -c seed out)" -eq 50
+test "$(ls set | wc -l)" -eq 100
+tail -n 9 out > last.txt
+expect_exit 0 "$PROGRAM" --width 7 --height 7 --seed 50 --out last
+diff last.txt out
+diff set/7x7-9-50-key.svg last/7x7-9-50-key.svg
+expect_exit 1 sh -c '"$PROGRAM" --width 4 --height 4 --count 2 > /dev/full'
+
+# This grid has few puzzles to spare, and here over 5,000 seeds in a row bring no new one.
+expect_exit 0 "$PROGRAM" --width 3 --height 3 --seed 200000 --count 50
+test "$(grep -c seed out)" -eq 50
