@@ -36,3 +36,45 @@ No bug was found. Five things are left for the owner to decide, below.
 5. **A hard key may show no hard step,** since the last quarter of the steps has no snapshot. The key
    of `--width 7 --height 7 --level hard --seed 2` explains c and f, but has neither on any cell.
    That was so for 5 of seeds 1 to 50, and for none of 30 at 10 by 10.
+
+## 2027-01-07, of 2d0b311
+This looked where the review above didn't. No bug was found. Its five questions still stand, and
+four more are below.
+
+### What was tried
+- Eight puzzles of 1,024 to 2,500 cells were made: 50 by 50 with no level, easy and hard, 32 by 32,
+  1250 by 2, 2 by 600 and 400 by 3. None gave up, and grading each agreed with its caption.
+- Every square from 7 to 20 wide was made at every level, in 884 runs. None gave up, and 10 by 10
+  took 0.7 s at most. About 600 more runs had narrow or small grids, or `--largest` from 2 to 2,500.
+- 985 saved keys, with those eight, were read back and replayed by a separate checker. Each letter
+  was true as the legend words it, and the shading, step counts, captions and handouts were right.
+- 500 recipes gave the same text, sheets and exit code as the builds from before levels (f7cbc95) or
+  before sets (857e113), as both tickets ask.
+- 700 copies of made puzzles of 400 to 2,500 cells were graded, most of them misprinted or half
+  erased. None crashed, and the slowest took 2.5 s. Turning a puzzle kept its level and stalls.
+- Every puzzle with one answer was graded on six grids up to 3 by 4, and on 4 by 4 with islands up
+  to 5. None was said to have no answer.
+- A set was interrupted or killed 45 times while it saved. Nothing was printed, no sheet was cut
+  short, and running it again left just the right files.
+- A folder moved or replaced during the search, closed or full output streams, names that aren't
+  UTF-8, and a pipe in a sheet's place. 200 runs at once picked 200 different seeds.
+- Keys of 50 by 50, 50 by 3 and 10 by 10 looked right in Chromium.
+
+### For the owner to decide, worst first
+1. **A printout that has lost its last row can be graded as another puzzle, without warning.** Save
+   the first 11 lines of `--seed 201 --level hard`, and grade them. The file's caption says `10 x 10`
+   and `4 stalls`, and the program prints `10 x 9, hard, 3 stalls`, with exit code 0. That's true of
+   the nine rows, and the ticket says to skip the caption. It happened to 7 of 206 such printouts.
+   Should a caption's size be checked against the grid?
+2. **Some tiny grids have puzzles of a level that the search doesn't find.**
+   `--width 2 --height 4 --level medium --seed 1` gives up and says "try another seed", but with
+   `--count` it finds none in 500 seeds. Twenty exist: the rows `. 2`, `. .`, `. 4` and `. .` are
+   graded `2 x 4, medium, 1 stall`. It's the same for hard at 2 by 3 and 2 by 4, and at 2 by 6 with
+   `--largest 3`. The ticket allows giving up, but the advice leads nowhere.
+3. **The largest hard puzzle is silent for an hour.** `--width 50 --height 50 --level hard --seed 7`
+   took 63 minutes, partly beside other runs, where README.md's figures come to about 48. As NOTES.md
+   says, nothing shows that it's working, and a picked seed is lost if the run is stopped.
+4. **A good grid with a byte-order mark or tabs is refused in words that don't show why.** NOTES.md
+   makes both a fault, but an editor or a spreadsheet can add them unseen. The rows `1 .` and `. .`,
+   after a byte-order mark, get "line 1: expected dots and numbers from 1 to 2,500, with spaces
+   between", which is just what the line seems to have.
