@@ -318,6 +318,34 @@ test "--level is in the caption and the sheets' names, and grading the printout 
   })
 }
 
+test "a hard key's third snapshot runs on to its last hard step, made or graded" with scenarios {
+  expected = """
+    7 x 7, islands up to 9, seed 2, hard, 1 stall
+
+    . . . . 6 . .
+    . . . 5 . . .
+    . . . . . . .
+    . . . . . 2 .
+    . . . 2 . . .
+    . . . . 2 . .
+    . . 5 . . . .
+
+    """
+  with_tool(() => {
+    expect run_command("--width 7 --height 7 --level hard --seed 2 --out sheets") == CommandResult {
+      stdout: expected,
+      stderr: "saved sheets/7x7-9-2-hard-puzzle.svg\nsaved sheets/7x7-9-2-hard-key.svg\n",
+    }
+
+    write_file("ours.txt", expected)
+    expect run_command("--grade ours.txt --out sheets").exit_code == 0
+    for name in ["7x7-9-2-hard-key.svg", "ours-key.svg"] {
+      key = io.read_text("sheets/{name}")
+      for end in [11, 22, 41] { expect key.contains(">After {end} of 43 steps<") }
+    }
+  })
+}
+
 test "a level that isn't found is given up" with scenarios {
   with_tool(() => {
     expect run_command("--width 2 --height 2 --level hard --seed 1")
