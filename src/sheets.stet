@@ -49,8 +49,24 @@ table explanation(reason: Reason) -> Str {
 
 type Panel { heading: Text, board: Html }
 
+// Whether the panel is a snapshot that has this step among its latest, which get their letters.
+spec fn Panel.letters(self, made: Verified, at: Int) -> Bool {
+  any start in 0..=at {
+    any end in at + 1..=made.steps.size {
+      @board == snapshot_board(made.puzzle, made.steps[..start], made.steps[start..end])
+    }
+  }
+}
+
 // Three snapshots, each a quarter of the steps further on, and then the finished map.
 fn key_panels(made: Verified) -> List<Panel> {
+  // No coast or far pool step is left out.
+  claim every at, step in made.steps {
+    if step.reason is :coast | :far_pool {
+      any panel in result { panel.letters(made, at) }
+    }
+  }
+
   var panels = List<Panel>(), shown = 0
   for quarter in 1..=3 {
     end = (made.steps.size * quarter).ceil_div(4)

@@ -2,6 +2,7 @@ import ./board { letter }
 import ./grid { Grid }
 import ./maker { Recipe, make }
 import ./model { obeys_rules, puzzle_drawn }
+import ./patience { GaveUp }
 import ./picture { Area, Color, Picture, picture_of }
 import ./referee { verify }
 import ./rules { Clue }
@@ -295,6 +296,25 @@ test "each of the key's panels shows what its heading says" (
 
   expect heading_of(key, frames[3]) == ["The finished map"]
   expect looks_in(key, grid, frames[3], dark) == finished
+}
+
+// On a smaller grid the hard steps nearly all come early, and a larger one is slow to make.
+type HardSide = Int where 6 <= it <= 7
+
+test "a hard key shows every coast and far pool step, with its letter" (
+  width: HardSide,
+  height: HardSide,
+  seed: u64,
+) {
+  grid = Grid { width, height }
+  made = make(Recipe { grid, largest: 9, seed, level: :hard }) catch GaveUp(_) { return }
+  key = picture_of(key_sheet(made, "").text())
+  hard_steps = made.steps.filter(step => step.reason is :coast | :far_pool)
+  expect not hard_steps.is_empty()
+  for step in hard_steps {
+    marks = key.frames().flat_map(frame => key.words_in(square_of(step.cell, grid, frame)))
+    expect marks == [legend_for(step.reason).0]
+  }
 }
 
 test "newly settled cells are darker than the earlier ones, as the key says" {
