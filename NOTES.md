@@ -26,6 +26,7 @@
 15. I can make any one puzzle of a set again, with the same text and sheets, from the options and
     seed in its caption.
 16. With `--count`, I get just that many puzzles, or none is printed.
+17. A hard key shows every coast and far pool step, with its letter.
 
 ## Other rules that a user would notice
 - The search may stretch, trim or regrow islands, as well as move their numbers.
@@ -37,7 +38,7 @@
 - `--largest` is a ceiling, and not a target.
 - A long search prints nothing until it's done, not even a picked seed.
 - A step settles one cell. The snapshots come after a quarter, a half and three quarters of the
-  steps, rounded up.
+  steps, rounded up. The third runs on to the last coast or far pool step, if that comes later.
 - The handout and the key have the same caption, which shows the seed.
 - A made sheet's name is WIDTHxHEIGHT-LARGEST-SEED, and then any level, so a run replaces only the
   sheets of the same recipe. A graded file's name loses only its last extension.

@@ -58,7 +58,8 @@ spec fn Panel.letters(self, made: Verified, at: Int) -> Bool {
   }
 }
 
-// Three snapshots, each a quarter of the steps further on, and then the finished map.
+// Three snapshots, each a quarter of the steps further on, and then the finished map. The third
+// runs on to the last hard step, if that comes later.
 fn key_panels(made: Verified) -> List<Panel> {
   // No coast or far pool step is left out.
   claim every at, step in made.steps {
@@ -67,23 +68,28 @@ fn key_panels(made: Verified) -> List<Panel> {
     }
   }
 
-  var panels = List<Panel>(), shown = 0
-  for quarter in 1..=3 {
-    end = (made.steps.size * quarter).ceil_div(4)
-    panels.push(Panel {
-      heading: "After {end} of {made.steps.size} steps",
-      board: snapshot_board(made.puzzle, made.steps[..shown], made.steps[shown..end]),
-    })
-
-    shown = end
+  first = made.steps.size.ceil_div(4)
+  second = made.steps.size.ceil_div(2)
+  var third = (3 * made.steps.size).ceil_div(4)
+  if made.steps.find_last_where(step => step.reason.is_hard) is some(last) {
+    third = max(third, last + 1)
   }
 
-  panels.push(Panel {
-    heading: "The finished map",
-    board: finished_board(made.puzzle, made.answer),
-  })
+  [
+    snapshot(made, 0, first),
+    snapshot(made, first, second),
+    snapshot(made, second, third),
+    Panel { heading: "The finished map", board: finished_board(made.puzzle, made.answer) },
+  ]
+}
 
-  panels
+fn snapshot(made: Verified, start: Int, end: Int) -> Panel {
+  claim every at in start..end { result.letters(made, at) }
+
+  Panel {
+    heading: "After {end} of {made.steps.size} steps",
+    board: snapshot_board(made.puzzle, made.steps[..start], made.steps[start..end]),
+  }
 }
 
 const heading_height = 30

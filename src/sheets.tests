@@ -262,12 +262,7 @@ fn heading_of(picture: Picture, frame: Area) -> List<Text> {
   picture.words_in(Area { ..frame.grown(110.0), top: frame.top - 30.0, bottom: frame.top })
 }
 
-test "each of the key's panels shows what its heading says" (
-  width: SmallSide,
-  height: SmallSide,
-  seed: u64,
-) {
-  made = made_for(width, height, seed)
+fn expect_panels(made: Verified) {
   (grid, steps) = (made.puzzle.grid, made.steps)
   key = picture_of(key_sheet(made, "").text())
   frames = key.frames().sorted_by(frame => (frame.top, frame.left))
@@ -275,7 +270,8 @@ test "each of the key's panels shows what its heading says" (
 
   var shown = 0
   for at, frame in frames[..3] {
-    end = ((at + 1) * steps.size + 3) / 4
+    var end = ((at + 1) * steps.size + 3) / 4
+    while at == 2 and steps[end..].any(step => step.reason is :coast | :far_pool) { end += 1 }
     var expected = numbers_on(made.puzzle, :land)
     for index, step in steps[..end] {
       (mark, ground, _) = legend_for(step.reason)
@@ -298,6 +294,20 @@ test "each of the key's panels shows what its heading says" (
   expect looks_in(key, grid, frames[3], dark) == finished
 }
 
+test "each of the key's panels shows what its heading says" (
+  width: SmallSide,
+  height: SmallSide,
+  seed: u64,
+) {
+  expect_panels(made_for(width, height, seed))
+}
+
+test "a hard key whose hard steps all come early keeps to the quarters" {
+  made = solved(hard_puzzle)
+  expect not made.steps[3 * made.steps.size / 4..].any(step => step.reason.is_hard)
+  expect_panels(made)
+}
+
 // On a smaller grid the hard steps nearly all come early, and a larger one is slow to make.
 type HardSide = Int where 6 <= it <= 7
 
@@ -315,6 +325,8 @@ test "a hard key shows every coast and far pool step, with its letter" (
     marks = key.frames().flat_map(frame => key.words_in(square_of(step.cell, grid, frame)))
     expect marks == [legend_for(step.reason).0]
   }
+
+  expect_panels(made)
 }
 
 test "newly settled cells are darker than the earlier ones, as the key says" {
