@@ -285,6 +285,23 @@ test "a file that's malformed or can't be read is refused" with scenarios {
   })
 }
 
+// Returns why the file is refused, and expects that nothing is printed and no folder is made.
+fn fault_in(contents: Str) -> Text {
+  write_file("ours.txt", contents)
+  result = run_command("--grade ours.txt --out sheets")
+  expect result.exit_code == 2 and result.stdout == "" and not io.exists("sheets")
+  result.stderr.trim_prefix("islands: ours.txt: ").trim_end()
+}
+
+test "a blank line under the first row is refused, but one under a title isn't" with scenarios {
+  with_tool(() => {
+    expect fault_in("1 . 1\n\n. . .\n1 . 1\n")
+      == "line 2: there's a blank line before the end of the grid"
+    expect graded("Week 12, cut down from 9 x 9, for warming up\n\n1 . 1\n. . .\n1 . 1\n")
+      == CommandResult { stdout: "3 x 3, easy, 0 stalls\n\n1 . 1\n. . .\n1 . 1\n" }
+  })
+}
+
 test "--grade refuses any option but --out, even with its usual value" with scenarios {
   option = each("--width 10", "--height 10", "--largest 9", "--seed 1", "--level easy", "--count 1")
   with_tool(() => {
