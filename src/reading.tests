@@ -86,6 +86,26 @@ test "whatever is printed reads back, wherever the bytes are split" (
   expect reading.finish() == puzzle and read_text(puzzle_text(puzzle)) == puzzle
 }
 
+// Builds a text from these pieces, one for each pick.
+fn text_from(pieces: [Str], picks: [u8]) -> Text {
+  picks.map(pick => pieces[pick % pieces.size]).join("")
+}
+
+test "no line of dots and digits is skipped, wherever it is and wherever a blank line falls" (
+  picks: List<u8>,
+) {
+  odd_line = text_from([". ", "1 ", ".", "0", "27", " "], picks)
+  for odd_at in 0..=3 {
+    for blank_at in 0..=4 {
+      var lines: List<Text> = ["1 .", ". .", ". 2"]
+      lines.insert(odd_at, odd_line)
+      lines.insert(blank_at, "")
+      puzzle = read_text(lines.join("\n")) catch Malformed(_) { continue }
+      expect puzzle.grid.height == lines.count(line => not line.is_blank())
+    }
+  }
+}
+
 test "a damaged file is read or refused" (damage: List<(u8, u8)>) {
   var bytes = copy "caption\n\n 2  . 250\r\n.  .  1\n. 10 .\n\n".bytes
   for (at, pick) in damage {
