@@ -27,6 +27,7 @@
     seed in its caption.
 16. With `--count`, I get just that many puzzles, or none is printed.
 17. A hard key shows every coast and far pool step, with its letter.
+18. No row of dots and numbers in my file is skipped.
 
 ## Other rules that a user would notice
 - The search may stretch, trim or regrow islands, as well as move their numbers.

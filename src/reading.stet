@@ -29,10 +29,17 @@ type Entry = Int where 0 <= it <= most_cells
 type Word = not_begun | dot | number(Entry)
 
 // A line keeps its problem until it's known to be a row, since it may turn out to be a caption.
-type Line { entries: List<Entry> = [], word: Word = :not_begun, problem: Problem? = none }
+type Line {
+  entries: List<Entry> = [],
+  word: Word = :not_begun,
+  problem: Problem? = none,
+  has_prose: Bool = false,  // anything but dots, digits and spaces
+}
 
 fn Line.add(edit self, byte: u8) {
-  if byte == '\r' or @problem is not none { return }
+  if byte == '\r' { return }
+  if byte is not '.' | '0'..='9' | ' ' { @has_prose = true }
+  if @problem is not none { return }
   if byte == ' ' { return @end_word() }
   if @word.followed_by(byte) is some(word) { @word = word } else { @problem = :bad_word }
 }
@@ -59,10 +66,12 @@ fn Line.end_word(edit self) {
 
 fn Line.is_blank(self) -> Bool { @entries.is_empty() and @problem is none }
 
+fn Line.may_be_caption(self) -> Bool { @has_prose or @is_blank() }
+
 pub type Reading {
   line: Line = Line {},
   line_number: Int = 1,
-  first_line: Line = Line {},  // It waits for the second, which tells whether it's a caption.
+  first_line: Line? = none,  // If it may be a caption, it waits here for the second to tell.
   rows: List<List<Entry>> = [],
   first_blank: Int? = none,
 }
@@ -78,13 +87,15 @@ pub fn Reading.add(edit self, bytes: [u8]) {
 fn Reading.end_line(edit self) {
   var line = replace(edit @line, Line {})
   line.end_word()
-  if @line_number == 1 {
+  if @line_number == 1 and line.may_be_caption() {
     @first_line = line
-  } else if @line_number > 2 {
+  } else if @first_line.take() is some(first) {
+    if not line.is_blank() {
+      @add_row(first, 1)
+      @add_row(line, 2)
+    }
+  } else {
     @add_row(line, @line_number)
-  } else if not line.is_blank() {
-    @add_row(@first_line, 1)
-    @add_row(line, 2)
   }
 
   @line_number += 1

@@ -13,7 +13,7 @@ test "a caption, extra spaces, carriage returns and blank lines at the end are i
     "2 . .\n. . 1",
     "  2   . . \r\n. .  1\r\n \r\n\n",
     "3 x 2, easy, 0 stalls\n\n2 . .\n. . 1\n",
-    "9 9\r\n \r\n2 . .\r\n. . 1\r\n",
+    "No. 9\r\n \r\n2 . .\r\n. . 1\r\n",
     "\n\n2 . .\n. . 01\n",
   )
   expect read_text(text) == puzzle_drawn("2.. ..1")
@@ -45,6 +45,18 @@ test "the first line at fault is named" {
   expect read_text("1 .\n. .\n\n\n. .\n") fails Malformed { problem: :gap, line: 3 }
   expect read_text("\n1 .\n. .\n") fails Malformed { problem: :gap, line: 1 }
   expect read_text("1\n.\n") fails Malformed { problem: :narrow, line: 1 }
+}
+
+test "a first line of just dots, digits and spaces is a row, even if it's a faulty one" {
+  (first, problem, line) = each(
+    ("9 9\r", Problem.gap, 2),
+    ("7.1.2027", :bad_word, 1),
+    ("0 .", :bad_word, 1),
+    ("...", :bad_word, 1),
+    ("2027", :narrow, 1),
+  )
+  expect read_text("{first}\n\n2 . .\n. . 1\n") fails Malformed { problem, line }
+  expect read_text("{first} club\n\n2 . .\n. . 1\n") == puzzle_drawn("2.. ..1")
 }
 
 test "a grid needs two rows" {
@@ -81,7 +93,7 @@ test "whatever is printed reads back, wherever the bytes are split" (
 
   puzzle = Puzzle { grid, clues }
   var reading = Reading.new()
-  printout = "{caption.replace("\n", " ")}\n\n{puzzle_text(puzzle)}"
+  printout = "Club: {caption.replace("\n", " ")}\n\n{puzzle_text(puzzle)}"
   for chunk in printout.bytes.chunks(chunk_size) { reading.add(chunk) }
   expect reading.finish() == puzzle and read_text(puzzle_text(puzzle)) == puzzle
 }
