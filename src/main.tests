@@ -302,6 +302,29 @@ test "a blank line under the first row is refused, but one under a title isn't" 
   })
 }
 
+test "a printout that's cut short is refused, but the rest of a caption isn't checked"
+    with scenarios {
+  cut_short = """
+    10 x 10, islands up to 9, seed 201, hard, 4 stalls
+
+    . . . . . . . . . 4
+    . . . . 2 . . . . .
+    . . 5 . . . . . 1 .
+    . . . 2 . . . . . .
+    . . . . . 2 . . . .
+    . . . . . . . 5 . .
+    2 . 3 . . . . . . .
+    . . . . . 6 . 2 . .
+    3 . . . . . . . . .
+
+    """
+  with_tool(() => {
+    expect fault_in(cut_short) == "line 1: the grid is 10 x 9, but the caption gives another size"
+    expect graded("2 x 4, islands up to 2, seed 5, hard, 3 stalls\n\n. 2\n. .\n. 4\n. .\n")
+      == CommandResult { stdout: "2 x 4, medium, 1 stall\n\n. 2\n. .\n. 4\n. .\n" }
+  })
+}
+
 test "--grade refuses any option but --out, even with its usual value" with scenarios {
   option = each("--width 10", "--height 10", "--largest 9", "--seed 1", "--level easy", "--count 1")
   with_tool(() => {
