@@ -1,3 +1,5 @@
+import ./grader { graded_caption }
+import ./maker { Recipe }
 import ./model { puzzle_drawn }
 import ./text { puzzle_text }
 
@@ -96,6 +98,53 @@ test "whatever is printed reads back, wherever the bytes are split" (
   printout = "Club: {caption.replace("\n", " ")}\n\n{puzzle_text(puzzle)}"
   for chunk in printout.bytes.chunks(chunk_size) { reading.add(chunk) }
   expect reading.finish() == puzzle and read_text(puzzle_text(puzzle)) == puzzle
+}
+
+// The grid is read if it fits the caption. Otherwise line 1 is named, with the grid's real size.
+fn expect_under(caption: Str, grid: Grid, fits: Bool) {
+  puzzle = read_text("{caption}\n\n{dots(grid.width, grid.height)}") catch fault {
+    expect not fits and fault.line == 1 and "{fault}".contains(" {grid.width} x {grid.height},")
+    return
+  }
+
+  expect fits and puzzle.grid == grid
+}
+
+test "a caption that the program wrote is read only above a grid of its size" (
+  width: SmallSide,
+  height: SmallSide,
+) {
+  grid = Grid { width, height }
+  puzzle = Puzzle { grid, clues: [] }
+  for caption in [graded_caption(puzzle), Recipe { grid, largest: 9, seed: 1 }.caption(puzzle)] {
+    expect_under(caption, Grid { width: height, height: width }, fits: width == height)
+    for side in 2..=13 {
+      expect_under(caption, Grid { width: side, height }, fits: side == width)
+      expect_under(caption, Grid { width, height: side }, fits: side == height)
+    }
+  }
+}
+
+// The ticket's words. The numbers stay as text, so they may be of any length.
+fn model_fits(caption: Str, grid: Grid) -> Bool {
+  (front, some(_)) = caption.cut(',') else return true
+  [width, "x", height] = front.words().list() else return true
+  if not (width + height).bytes.all(byte => byte.is_digit()) { return true }
+  width == grid.width.zero_pad(width.size) and height == grid.height.zero_pad(height.size)
+}
+
+test "whatever is typed over a caption, any size that it then begins with is checked" {
+  caption = each("12 x 3, 2 x 2, easy", "  12  x  3 ,")
+  piece = each("", " ", "0", "2", "99999999999999999999", "x", "X", ",", ".", "-", "é")
+  for start in 0..=caption.size {
+    for end in start..=min(start + 3, caption.size) {
+      typed = "{caption[..start]}{piece}{caption[end..]}"
+      for (width, height) in [(12, 3), (2, 3), (12, 2), (2, 2)] {
+        grid = Grid { width, height }
+        expect_under(typed, grid, fits: model_fits(typed, grid))
+      }
+    }
+  }
 }
 
 // Builds a text from these pieces, one for each pick.
