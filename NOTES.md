@@ -27,7 +27,8 @@
     seed in its caption.
 16. With `--count`, I get just that many puzzles, or none is printed.
 17. A hard key shows every coast and far pool step, with its letter.
-18. No row of dots and numbers in my file is skipped.
+18. No row of dots and numbers in my file is skipped, and a graded grid has any size that its
+    caption begins with.
 
 ## Other rules that a user would notice
 - The search may stretch, trim or regrow islands, as well as move their numbers.
@@ -56,6 +57,8 @@
 - In a graded file, a carriage return is dropped wherever it is, and a number may have zeros in
   front. A tab, a byte-order mark or a blank line between rows is a fault. The first faulty line is
   named, counting any skipped caption, and a row is ragged if it differs from the first row.
+- A caption's size may have zeros in front, and spaces before its comma. `10x10,` and `10 X 10,` aren't
+  sizes, and nor is `10 x 10` with no comma. A wrong size is reported before any solving.
 - A graded file may be a pipe, and of any size. One that never ends is read until it's stopped.
 - The exit code is 2 for a bad option, or a file that's unreadable or malformed. It's 1 if the search
   gives up, reasoning doesn't finish a graded puzzle, or the output can't be printed or saved.

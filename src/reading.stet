@@ -4,14 +4,23 @@ must only panic explicitly
 
 import ./grid { Cell, Grid, Side, most_cells }
 import ./rules { Clue, Puzzle }
+import ./stated_size { StatedSize }
 
-pub table Problem | message: LogLine {
-  bad_word        | "expected dots and numbers from 1 to 2,500, with spaces between"
-  ragged          | "this row isn't as long as the first"
-  gap             | "there's a blank line before the end of the grid"
-  narrow          | "a row needs at least 2 cells"
-  short           | "a grid needs at least 2 rows"
-  too_large       | "a grid can have at most 2,500 cells"
+pub type Problem = bad_word | ragged | gap | narrow | short | too_large | wrong_size(actual: Grid)
+
+pub Problem is Shown {
+  fn text(self) -> LogLine {
+    match self {
+      :bad_word => "expected dots and numbers from 1 to 2,500, with spaces between"
+      :ragged => "this row isn't as long as the first"
+      :gap => "there's a blank line before the end of the grid"
+      :narrow => "a row needs at least 2 cells"
+      :short => "a grid needs at least 2 rows"
+      :too_large => "a grid can have at most 2,500 cells"
+      :wrong_size(Grid { width, height }) =>
+        "the grid is {width} x {height}, but the caption gives another size"
+    }
+  }
 }
 
 // Lines count from 1. There's none if no one line is at fault.
@@ -19,7 +28,7 @@ pub data Malformed { problem: Problem, line: Int? = none }
 
 pub Malformed is Shown {
   fn text(self) -> LogLine {
-    if @line is some(line) { "line {line}: {@problem.message}" } else { @problem.message }
+    if @line is some(line) { "line {line}: {@problem}" } else { "{@problem}" }
   }
 }
 
@@ -34,11 +43,13 @@ type Line {
   word: Word = :not_begun,
   problem: Problem? = none,
   has_prose: Bool = false,  // anything but dots, digits and spaces
+  stated_size: StatedSize = StatedSize.new(),
 }
 
 fn Line.add(edit self, byte: u8) {
   if byte == '\r' { return }
   if byte is not '.' | '0'..='9' | ' ' { @has_prose = true }
+  @stated_size.add(byte)
   if @problem is not none { return }
   if byte == ' ' { return @end_word() }
   if @word.followed_by(byte) is some(word) { @word = word } else { @problem = :bad_word }
@@ -72,6 +83,7 @@ pub type Reading {
   line: Line = Line {},
   line_number: Int = 1,
   first_line: Line? = none,  // If it may be a caption, it waits here for the second to tell.
+  caption_size: StatedSize = StatedSize.new(),
   rows: List<List<Entry>> = [],
   first_blank: Int? = none,
 }
@@ -90,7 +102,9 @@ fn Reading.end_line(edit self) {
   if @line_number == 1 and line.may_be_caption() {
     @first_line = line
   } else if @first_line.take() is some(first) {
-    if not line.is_blank() {
+    if line.is_blank() {
+      @caption_size = first.stated_size
+    } else {
       @add_row(first, 1)
       @add_row(line, 2)
     }
@@ -124,6 +138,11 @@ pub fn Reading.finish(take self) -> Puzzle {
   reading.end_line()
   rows = reading.rows
   if rows.size < 2 { fail Malformed { problem: :short } }
+  grid = Grid { width: side_of(rows[0].size), height: side_of(rows.size) }
+  if not reading.caption_size.allows(grid) {
+    fail Malformed { problem: :wrong_size(grid), line: 1 }
+  }
+
   var clues = List<Clue>()
   for row, entries in rows {
     for column, size in entries {
@@ -131,7 +150,7 @@ pub fn Reading.finish(take self) -> Puzzle {
     }
   }
 
-  Puzzle { grid: Grid { width: side_of(rows[0].size), height: side_of(rows.size) }, clues }
+  Puzzle { grid, clues }
 }
 
 fn side_of(cells: Int) -> Side {

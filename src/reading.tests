@@ -147,6 +147,17 @@ test "whatever is typed over a caption, any size that it then begins with is che
   }
 }
 
+test "any other fault in the grid is reported before its size" {
+  (rows, fault) = each(
+    ("1 .\n. .\n. x\n", Malformed { problem: :bad_word, line: 5 }),
+    ("1 .\n. .\n.", Malformed { problem: :ragged, line: 5 }),
+    ("1 .\n. .\n\n. .\n", Malformed { problem: :gap, line: 5 }),
+    ("1\n.\n", Malformed { problem: :narrow, line: 3 }),
+    ("1 .\n", Malformed { problem: :short }),
+  )
+  expect read_text("9 x 2, easy\n\n{rows}") fails fault
+}
+
 // Builds a text from these pieces, one for each pick.
 fn text_from(pieces: [Str], picks: [u8]) -> Text {
   picks.map(pick => pieces[pick % pieces.size]).join("")
@@ -168,7 +179,8 @@ test "no line of dots and digits is skipped, wherever it is and wherever a blank
 }
 
 test "a damaged file is read or refused" (damage: List<(u8, u8)>) {
-  var bytes = copy "caption\n\n 2  . 250\r\n.  .  1\n. 10 .\n\n".bytes
+  caption = each("caption", "3 x 3, easy")
+  var bytes = copy "{caption}\n\n 2  . 250\r\n.  .  1\n. 10 .\n\n".bytes
   for (at, pick) in damage {
     bytes[at % bytes.size] = if pick < 240 { " .019\n".bytes[pick % 6] } else { pick }
   }

@@ -1,0 +1,51 @@
+// Finds the size that a caption begins with, such as "10 x 9,". It takes a byte at a time, since a
+// caption may be of any length.
+must only panic explicitly
+
+import ./grid { Grid, most_cells }
+
+type Stage =
+  | before_width
+  | in_width
+  | before_x
+  | after_x
+  | before_height
+  | in_height
+  | before_comma
+  | found
+  | absent
+
+table next_stage(stage: Stage, byte: u8) -> Stage {
+  :before_width                | ' '       => :before_width
+  :before_width or :in_width   | '0'..='9' => :in_width
+  :in_width or :before_x       | ' '       => :before_x
+  :before_x                    | 'x'       => :after_x
+  :after_x or :before_height   | ' '       => :before_height
+  :before_height or :in_height | '0'..='9' => :in_height
+  :in_height or :before_comma  | ' '       => :before_comma
+  :in_height or :before_comma  | ','       => :found
+  :found                       | _         => :found
+  _                            | _         => :absent
+}
+
+type Length = Int where 0 <= it <= most_cells
+
+// A width or a height is none once it's too large for any grid.
+pub type StatedSize { stage: Stage = :before_width, width: Length? = 0, height: Length? = 0 }
+
+pub fn StatedSize.new() -> StatedSize { StatedSize {} }
+
+pub fn StatedSize.add(edit self, byte: u8) {
+  @stage = next_stage(@stage, byte)
+  if @stage is :in_width { @width = with_digit(@width, byte) }
+  if @stage is :in_height { @height = with_digit(@height, byte) }
+}
+
+fn with_digit(start: Length?, digit: u8) -> Length? {
+  Length.of(10 * try start + try digit.to_digit(10))
+}
+
+// A caption that doesn't begin with a size allows any grid.
+pub fn StatedSize.allows(self, grid: Grid) -> Bool {
+  @stage is not :found or (@width == grid.width and @height == grid.height)
+}
