@@ -325,6 +325,17 @@ test "a printout that's cut short is refused, but the rest of a caption isn't ch
   })
 }
 
+test "a byte-order mark is ignored, and a tab counts as a space" with scenarios {
+  with_tool(() => {
+    for contents in ["\u{feff}1 .\n. .\n", "1\t.\n.\t.\n", "\u{feff}1\t.\r\n.\t.\t\r\n\t\r\n"] {
+      expect graded(contents) == CommandResult { stdout: "2 x 2, easy, 0 stalls\n\n1 .\n. .\n" }
+    }
+
+    expect fault_in("\u{feff} 4  x\t2, medium, 1 stall\n\t\n. 2\n. .\n. 4\n. .\n")
+      == "line 1: the grid is 2 x 4, but the caption gives another size"
+  })
+}
+
 test "--grade refuses any option but --out, even with its usual value" with scenarios {
   option = each("--width 10", "--height 10", "--largest 9", "--seed 1", "--level easy", "--count 1")
   with_tool(() => {
