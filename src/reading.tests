@@ -188,3 +188,35 @@ test "a damaged file is read or refused" (damage: List<(u8, u8)>) {
   puzzle = read_text(bytes) catch Malformed(_) { return }
   expect puzzle.clues.all(clue => puzzle.grid.has(clue.cell) and 1 <= clue.size <= 2500)
 }
+
+type Outcome = accepted(Puzzle) | refused(Malformed)
+
+fn outcome_of(text: Str, chunk_size: Int) -> Outcome {
+  var reading = Reading.new()
+  {
+    for chunk in text.bytes.chunks(chunk_size) { reading.add(chunk) }
+    Outcome.accepted(reading.finish())
+  } catch fault {
+    :refused(fault)
+  }
+}
+
+// The ways that an editor may save a file without changing how it looks.
+type Saving { has_mark: Bool, space: u8, has_returns: Bool }
+
+fn Saving.applied_to(self, text: Str) -> Text {
+  mark = if @has_mark { "\u{feff}" } else { "" }
+  spaced = text.replace(" ", text_from([" ", "\t", " \t", "\t\t "], [@space]))
+  mark + spaced.replace("\n", if @has_returns { "\r\n" } else { "\n" })
+}
+
+test "files that look the same are read or refused alike, wherever the bytes are split" (
+  saving: Saving,
+  picks: List<u8>,
+) {
+  top = each("", " \n", "\n \n", "1 .\n \n", "Our own\n \n", "2 x 2,\n\n", " 2 x 3 , easy\n \n")
+  text = "{top}1 .\n. .\n{text_from([" . 2 \n", " \n", ". ", "x"], picks)}"
+  for chunk_size in [1, 2, 3, 1000] {
+    expect outcome_of(saving.applied_to(text), chunk_size) == outcome_of(text, 1000)
+  }
+}
