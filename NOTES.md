@@ -55,8 +55,8 @@
   cells already break a rule. One that's impossible in some deeper way is reported as unsettled.
 - For coast, a number lacks whatever isn't yet joined to it, and a way is the whole island.
 - In a graded file, a carriage return is dropped wherever it is, and a number may have zeros in
-  front. A tab, a byte-order mark or a blank line between rows is a fault. The first faulty line is
-  named, counting any skipped caption, and a row is ragged if it differs from the first row.
+  front. A blank line between rows is a fault. The first faulty line is named, counting any skipped
+  caption, and a row is ragged if it differs from the first row.
 - A caption's size may have zeros in front, and spaces before its comma. `10x10,` and `10 X 10,` aren't
   sizes, and nor is `10 x 10` with no comma. A wrong size is reported before any solving.
 - A graded file may be a pipe, and of any size. One that never ends is read until it's stopped.

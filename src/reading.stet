@@ -47,7 +47,6 @@ type Line {
 }
 
 fn Line.add(edit self, byte: u8) {
-  if byte == '\r' { return }
   if byte is not '.' | '0'..='9' | ' ' { @has_prose = true }
   @stated_size.add(byte)
   if @problem is not none { return }
@@ -79,7 +78,10 @@ fn Line.is_blank(self) -> Bool { @entries.is_empty() and @problem is none }
 
 fn Line.may_be_caption(self) -> Bool { @has_prose or @is_blank() }
 
+const byte_order_mark = "\u{feff}"
+
 pub type Reading {
+  opening: List<u8> = [],  // the file's first bytes, as many as a byte-order mark has
   line: Line = Line {},
   line_number: Int = 1,
   first_line: Line? = none,  // If it may be a caption, it waits here for the second to tell.
@@ -92,7 +94,18 @@ pub fn Reading.new() -> Reading { Reading {} }
 
 pub fn Reading.add(edit self, bytes: [u8]) {
   for byte in bytes {
-    if byte == '\n' { @end_line() } else { @line.add(byte) }
+    match byte {
+      '\n' => @end_line()
+      '\r' => {}
+      '\t' => @line.add(' ')
+      else => @line.add(byte)
+    }
+
+    // A mark may come in pieces, so it's taken back once it's whole.
+    if @opening.size < byte_order_mark.size {
+      @opening.push(byte)
+      if @opening == byte_order_mark.bytes { @line = Line {} }
+    }
   }
 }
 

@@ -22,20 +22,7 @@ test "a caption, extra spaces, carriage returns and blank lines at the end are i
 }
 
 test "only dots, and numbers from 1 to 2,500, are cells" {
-  word = each(
-    "0",
-    "2501",
-    "99999999999999999999",
-    "-1",
-    "+1",
-    "1.",
-    ".1",
-    "..",
-    "x",
-    "1,000",
-    "1\t2",
-    "٣",
-  )
+  word = each("0", "2501", "99999999999999999999", "-1", "+1", "1.", ".1", "..", "x", "1,000", "٣")
   expect read_text("{word} .\n. .\n") fails Malformed { problem: :bad_word, line: 1 }
   expect read_text("caption\n\n. .\n. {word}") fails Malformed { problem: :bad_word, line: 4 }
   expect read_text("2500 .\n. .\n").clues[0].size == 2500
@@ -218,5 +205,26 @@ test "files that look the same are read or refused alike, wherever the bytes are
   text = "{top}1 .\n. .\n{text_from([" . 2 \n", " \n", ". ", "x"], picks)}"
   for chunk_size in [1, 2, 3, 1000] {
     expect outcome_of(saving.applied_to(text), chunk_size) == outcome_of(text, 1000)
+  }
+}
+
+test "only one whole byte-order mark, at the very start, is ignored" {
+  (text, line) = each(
+    ("\u{feff}\u{feff}1 .\n. .\n", 1),
+    (" \u{feff}1 .\n. .\n", 1),
+    ("\r\u{feff}1 .\n. .\n", 1),
+    ("1 .\u{feff}\n. .\n", 1),
+    ("1 .\n\u{feff}. .\n", 2),
+    ("\n\n\u{feff}1 .\n. .\n", 3),
+  )
+  for chunk_size in [1, 3, 4, 1000] {
+    expect outcome_of(text, chunk_size) == :refused(Malformed { problem: :bad_word, line })
+  }
+
+  for size in 1..=2 {
+    expect read_text(concat(["\u{feff}".bytes[..size], "1 .\n. .\n"])) fails Malformed {
+      problem: :bad_word,
+      line: 1,
+    }
   }
 }
