@@ -404,6 +404,15 @@ test "a level that isn't found is given up" with scenarios {
   })
 }
 
+test "a medium puzzle with --largest 2 is refused at once, and no folder is made" with scenarios {
+  options = each("--width 4 --height 4", "", "--width 20 --height 20 --count 1")
+  with_tool(() => {
+    result = run_command("--largest 2 --level medium --seed 1 --out sheets {options}")
+    expect result.exit_code == 2 and result.stdout == "" and not io.exists("sheets")
+    expect result.stderr.contains("a medium puzzle needs a --largest of at least 3")
+  })
+}
+
 test "--count prints the puzzles of the seeds in order, with a blank line between them"
     with scenarios {
   expected = """
