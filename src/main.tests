@@ -413,6 +413,19 @@ test "a medium puzzle with --largest 2 is refused at once, and no folder is made
   })
 }
 
+test "on a grid with room, options give a puzzle, or are refused and no search would find one"
+    with scenarios {
+  (level, largest) = (each(Level.all), each(2..=4))
+  recipe = Recipe { grid: Grid { width: 6, height: 6 }, largest, seed: 1, level }
+  var exit_code = 0
+  _ = make(recipe) catch GaveUp(_) { exit_code = 2 }
+  with_tool(() => {
+    options = "--width 6 --height 6 --largest {largest} --seed 1 --level {level.name}"
+    expect run_command(options).exit_code == exit_code
+    expect run_command("{options} --count 1").exit_code == exit_code
+  })
+}
+
 test "--count prints the puzzles of the seeds in order, with a blank line between them"
     with scenarios {
   expected = """
