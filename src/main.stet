@@ -35,7 +35,10 @@ data Options {
         and largest is none
         and seed is none
         and level is none
-        and count is none), "--grade takes no other option but --out"
+        and count is none), "--grade takes no other option but --out",
+    // With islands of 2, island's escape only helps land that has one exit, and that's easy.
+    level != :medium or (largest else usual_largest) >= 3,
+    "a medium puzzle needs a --largest of at least 3"
 
 Options is cli.Cli {
   level as "--level", grade as "--grade FILE", out as "-o --out FOLDER"
