@@ -24,7 +24,6 @@ table next_stage(stage: Stage, byte: u8) -> Stage {
   :before_height or :in_height | '0'..='9' => :in_height
   :in_height or :before_comma  | ' '       => :before_comma
   :in_height or :before_comma  | ','       => :found
-  :found                       | _         => :found
   _                            | _         => :absent
 }
 
@@ -36,6 +35,7 @@ pub type StatedSize { stage: Stage = :before_width, width: Length? = 0, height: 
 pub fn StatedSize.new() -> StatedSize { StatedSize {} }
 
 pub fn StatedSize.add(edit self, byte: u8) {
+  if @stage is :found | :absent { return }
   @stage = next_stage(@stage, byte)
   if @stage is :in_width { @width = with_digit(@width, byte) }
   if @stage is :in_height { @height = with_digit(@height, byte) }

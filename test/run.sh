@@ -55,6 +55,16 @@ grep -q "2499 cells" err
 expect_exit 0 sh -c '(echo 4 .; head -c 50000000 /dev/zero | tr "\0" " "; echo . .) | "$PROGRAM" --grade /dev/stdin'
 expect_exit 2 "$PROGRAM" --grade "$PROGRAM"
 
+# A first line may be huge too, and only its last byte tells whether it's a row, a title or a size.
+long_first_line() {
+  (head -c 50000000 /dev/zero | tr '\0' 9; printf '%s\n\n' "$1"; cat strip.txt) | "$PROGRAM" --grade /dev/stdin
+}
+expect_exit 2 long_first_line ""
+grep -q "line 1: expected dots" err
+expect_exit 0 long_first_line "!"
+expect_exit 2 long_first_line " x 2,"
+grep -q "line 1: the grid is 1250 x 2," err
+
 # The largest set is made and saved, and its last puzzle can be made again.
 expect_exit 0 "$PROGRAM" --width 7 --height 7 --seed 1 --count 50 --out set
 test "$(grep -c seed out)" -eq 50
