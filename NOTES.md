@@ -1,10 +1,9 @@
 # Notes
 
 ## Open questions about the spec
-- When should a set be given up? The ticket passes over seeds without limit, but some sets can't be
-  filled: a 2 by 2 grid gives four puzzles, and no hard one. Rule 9 comes first, so the run exits
-  with 1 after a long stretch of seeds with nothing new, as set out below. A later seed might still
-  have filled the set.
+- Should a first row with something unseen in it, such as a second byte-order mark or a no-break
+  space, be refused when a blank line follows? It has more than dots, digits and spaces, so today
+  it's skipped as a caption, just as a row with a mistyped letter is.
 
 ## Rules that must always hold
 1. Each island contains one number, and that number is how many cells it has.
@@ -44,8 +43,8 @@
 - The handout and the key have the same caption, which shows the seed.
 - A made sheet's name is WIDTHxHEIGHT-LARGEST-SEED, and then any level, so a run replaces only the
   sheets of the same recipe. A graded file's name loses only its last extension.
-- The folder is made if it's missing, and each saved name goes to standard error. A file that can't
-  be graded makes no folder.
+- The folder is made if it's missing, and each saved name goes to standard error. Bad options, or a
+  file that can't be graded, make no folder.
 - A sheet that can't be saved is reported before the search, unless it's for lack of room. Then the
   puzzle isn't printed, and the handout may be left without its key.
 - For a set, only the folder is checked before the search, since a seed that's passed over needs no
@@ -57,8 +56,8 @@
 - In a graded file, a carriage return is dropped wherever it is, and a number may have zeros in
   front. A blank line between rows is a fault. The first faulty line is named, counting any skipped
   caption, and a row is ragged if it differs from the first row.
-- A caption's size may have zeros in front, and spaces before its comma. `10x10,` and `10 X 10,` aren't
-  sizes, and nor is `10 x 10` with no comma. A wrong size is reported before any solving.
+- A caption's size may have zeros in front, and spaces before its comma. `10x10,` and `10 X 10,`
+  aren't sizes, and nor is `10 x 10` with no comma. A wrong size is reported before any solving.
 - A graded file may be a pipe, and of any size. One that never ends is read until it's stopped.
 - The exit code is 2 for a bad option, or a file that's unreadable or malformed. It's 1 if the search
   gives up, reasoning doesn't finish a graded puzzle, or the output can't be printed or saved.
