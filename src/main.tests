@@ -44,6 +44,14 @@ test "a grid of more than 2,500 cells is refused, before any folder is made" wit
   })
 }
 
+test "a grid whose sides are in range but that has too many cells is told the limit"
+    with scenarios {
+  with_tool(() => {
+    result = run_command("--width 41 --height 61 --seed 1")
+    expect result.exit_code == 2 and result.stdout == "" and result.stderr.contains("2,500")
+  })
+}
+
 // A bad folder stops the run after the options are read, and before the long search.
 test "a grid of just 2,500 cells is accepted" with scenarios {
   (width, height) = each((50, 50), (2, 1250), (1250, 2))
@@ -194,6 +202,36 @@ test "other recipes give the puzzles that they used to" with scenarios {
   })
 }
 
+test "an easy recipe and a medium one give the puzzles that they used to" with scenarios {
+  easy = """
+    6 x 5, islands up to 2, seed 4, easy, 0 stalls
+
+    . . 2 . . .
+    . . . . . .
+    2 . 2 . 2 .
+    . . . . . .
+    . 2 . . 2 .
+
+    """
+  medium = """
+    10 x 6, islands up to 5, seed 8, medium, 3 stalls
+
+    . . . . 3 . . . 3 .
+    . 3 . . . . . . . .
+    . . . 2 . . . 5 . .
+    . . . . . 2 . . . .
+    . . . 2 . . . 2 . .
+    . . 3 . . . . . . .
+
+    """
+  with_tool(() => {
+    expect run_command("--width 6 --height 5 --largest 2 --level easy --seed 4")
+      == CommandResult { stdout: easy }
+    expect run_command("--width 10 --height 6 --largest 5 --level medium --seed 8")
+      == CommandResult { stdout: medium }
+  })
+}
+
 fn graded(contents: Str) -> CommandResult {
   write_file("ours.txt", contents)
   run_command("--grade ours.txt")
@@ -250,6 +288,16 @@ test "--grade with --out saves both sheets, named after the file" with scenarios
   })
 }
 
+test "-o is short for --out, and a graded name loses only its last extension" with scenarios {
+  with_tool(() => {
+    write_file("june/club.v2.txt", "012 . . .\n. . . .\n. . . .")
+    expect run_command("--grade june/club.v2.txt -o sheets") == CommandResult {
+      stdout: "4 x 3, medium, 1 stall\n\n12  .  .  .\n .  .  .  .\n .  .  .  .\n",
+      stderr: "saved sheets/club.v2-puzzle.svg\nsaved sheets/club.v2-key.svg\n",
+    }
+  })
+}
+
 expect ["club", "a.b/club", "../a/club.v2.txt", "/.club", "club."].map(path => Text(stem(path)))
   == ["club", "club", "club.v2", ".club", "club"]
 
@@ -299,6 +347,15 @@ test "a blank line under the first row is refused, but one under a title isn't" 
       == "line 2: there's a blank line before the end of the grid"
     expect graded("Week 12, cut down from 9 x 9, for warming up\n\n1 . 1\n. . .\n1 . 1\n")
       == CommandResult { stdout: "3 x 3, easy, 0 stalls\n\n1 . 1\n. . .\n1 . 1\n" }
+  })
+}
+
+test "a date alone isn't a caption, and a size without its spaces isn't checked" with scenarios {
+  grid = "1 . 1\n. . .\n1 . 1\n"
+  with_tool(() => {
+    expect fault_in("7.1.2027\n\n{grid}").starts_with("line 1: ")
+    expect graded("10x10, cut down\n\n{grid}")
+      == CommandResult { stdout: "3 x 3, easy, 0 stalls\n\n{grid}" }
   })
 }
 
@@ -622,12 +679,13 @@ test "--grade still reads one puzzle, and not a set" with scenarios {
 
 // This grid's search would take far longer than a test may.
 test "a folder that can't hold a set is reported before the search" with scenarios {
+  options = each("--count 50", "--seed 1 --count 2")
   with_tool(() => {
     write_file("taken", "a file")
     io.make_folders("locked")
     file_details.chmod("locked", 0o555)
     for folder in ["taken", "locked"] {
-      result = run_command("--width 50 --height 50 --count 50 --out {folder}")
+      result = run_command("--width 50 --height 50 {options} --out {folder}")
       expect result.exit_code == 1 and result.stdout == ""
       expect result.stderr.starts_with("islands: \"{folder}\": ")
     }

@@ -48,6 +48,12 @@ test "a first line of just dots, digits and spaces is a row, even if it's a faul
   expect read_text("{first} club\n\n2 . .\n. . 1\n") == puzzle_drawn("2.. ..1")
 }
 
+test "a first row with any other character, even an unseen one, is a caption above a blank line" {
+  first = each("1 . l", "1\u{a0}. .", "\u{feff}\u{feff}1 . .")
+  expect read_text("{first}\n\n2 . .\n. . 1\n") == puzzle_drawn("2.. ..1")
+  expect read_text("{first}\n2 . .\n. . 1\n") fails Malformed { problem: :bad_word, line: 1 }
+}
+
 test "a grid needs two rows" {
   text = each("", "\n\n\n", "1 . .", "1 . .\n", "caption\n\n1 . .\n")
   expect read_text(text) fails Malformed { problem: :short, line: none }
