@@ -1,15 +1,14 @@
 // The command: reads the options, makes puzzles or grades one, and prints them.
 import cli
 import io
-import markup
 import ./grader { graded_caption, reason_out }
 import ./grid { Grid, Side, most_cells }
 import ./lake { Largest }
 import ./levels { Level }
 import ./maker { Recipe, make }
 import ./reading { Malformed, Reading }
-import ./referee { Verified }
 import ./rules { Puzzle }
+import ./saving { check_folder, check_sheet_names, has_both_sheets, save, save_sheets }
 import ./sets { Made, PuzzleSet, are_different }
 import ./sheets { key_sheet, puzzle_sheet }
 import ./text { puzzle_text }
@@ -57,10 +56,6 @@ spec fn is_as_asked(puzzle: Puzzle, options: Options) -> Bool {
     and every clue in puzzle.clues { clue.size <= (options.largest else 9) }
 }
 
-spec fn has_both_sheets(name: Str) -> Bool {
-  save(sheet: :puzzle, name: name) returned _ and save(sheet: :key, name: name) returned _
-}
-
 claim before run(options) {
   any cli.read<Options>(_, _, _, _, _) returned asked { options == asked }
 }
@@ -95,7 +90,7 @@ fn run(options: Options) {
 
   // With --out, both sheets of each are saved. They're drawn from that puzzle, and only one is the
   // key.
-  claim never uses files except [prepare_folder, prepare_for_set, save]
+  claim never uses files except [check_sheet_names, check_folder, save]
   claim before save(sheet, _, name, picture) {
     any make_all(_) returned puzzles {
       any made in puzzles {
@@ -165,16 +160,18 @@ fn make_all(options: Options) -> List<Made> {
 
   count = options.count else {
     // This comes first, so that nobody waits through a long search to learn of a bad folder.
-    if options.out is some(folder) { prepare_folder(folder.path(), first.name()) }
+    if options.out is some(folder) { check_sheet_names(folder.path(), first.name()) }
     return [Made.of(first)]
   }
 
   // A seed that's passed over needs no sheets, so a name isn't checked until it has a puzzle.
-  if options.out is some(folder) { prepare_for_set(folder.path()) }
+  if options.out is some(folder) { check_folder(folder.path()) }
   var set = PuzzleSet.new(first)
   for at in 0..count {
     set.add_next()
-    if options.out is some(folder) { prepare_folder(folder.path(), set.members[at].recipe.name()) }
+    if options.out is some(folder) {
+      check_sheet_names(folder.path(), set.members[at].recipe.name())
+    }
   }
 
   set.members
@@ -184,23 +181,23 @@ fn run_grader(puzzle: Puzzle, name: Str, options: Options) {
   // All that's printed is the puzzle that was read, with its grade, once the referee has accepted
   // it.
   claim if succeeds {
-    any reason_out(_) returned solved {
-      solved.puzzle == puzzle and io.printed() == printout(graded_caption(puzzle), puzzle).bytes
+    any reason_out(_) returned verified {
+      verified.puzzle == puzzle and io.printed() == printout(graded_caption(puzzle), puzzle).bytes
     }
   }
 
   // If reasoning doesn't finish it, nothing is printed or saved.
   claim before io.write_stdout(_) { reason_out returned _ }
-  claim before prepare_folder(_, _) { reason_out returned _ }
+  claim before check_sheet_names(_, _) { reason_out returned _ }
 
-  claim never uses files except [prepare_folder, save]
+  claim never uses files except [check_sheet_names, save]
   claim before save(sheet, _, named, picture) {
-    any reason_out(_) returned solved {
-      solved.puzzle == puzzle
+    any reason_out(_) returned verified {
+      verified.puzzle == puzzle
         and named == name
         and picture == match sheet {
           :puzzle => puzzle_sheet(puzzle, graded_caption(puzzle))
-          :key => key_sheet(solved, graded_caption(puzzle))
+          :key => key_sheet(verified, graded_caption(puzzle))
         }
     }
   }
@@ -209,11 +206,11 @@ fn run_grader(puzzle: Puzzle, name: Str, options: Options) {
     save(sheet: :puzzle) returned _ and save(sheet: :key) returned _
   }
 
-  solved = reason_out(puzzle)
+  verified = reason_out(puzzle)
   caption = graded_caption(puzzle)
   if options.out is some(folder) {
-    prepare_folder(folder.path(), name)
-    save_sheets(solved, caption, folder.path(), name)
+    check_sheet_names(folder.path(), name)
+    save_sheets(verified, caption, folder.path(), name)
   }
 
   io.write_stdout(printout(caption, puzzle))
@@ -242,48 +239,6 @@ fn printouts(puzzles: [Made]) -> Text {
   }
 
   puzzles.map(made => printout(made.caption(), made.verified.puzzle)).join("\n")
-}
-
-type Sheet = puzzle | key
-
-fn Sheet.path_in(self, folder: Path, name: Str) -> Path {
-  file_name = "{name}-{@name}.svg"
-  "{folder}/{file_name}"
-}
-
-type CalledOff {}
-
-// A save that's called off before it writes anything meets the same refusals as a real one, and
-// leaves any old file as it was.
-fn rehearse_save(path: Path) {
-  io.save_with(path, _ => fail CalledOff {}) catch CalledOff(_) {}
-}
-
-// Makes the folder, and fails if a sheet couldn't be saved there.
-fn prepare_folder(folder: Path, name: Str) {
-  io.make_folders(folder)
-  for sheet in Sheet.all { rehearse_save(sheet.path_in(folder, name)) }
-}
-
-// Makes the folder, and fails if it takes no new files. It tries a name that no sheet has.
-fn prepare_for_set(folder: Path) {
-  io.make_folders(folder)
-  rehearse_save("{folder}/.islands-trial") catch e { fail io.error(folder, e.reason) }
-}
-
-fn save_sheets(made: Verified, caption: Str, folder: Path, name: Str) {
-  save(:puzzle, folder, name, puzzle_sheet(made.puzzle, caption))
-  save(:key, folder, name, key_sheet(made, caption))
-}
-
-fn save(sheet: Sheet, folder: Path, name: Str, picture: Html) {
-  claim if succeeds {
-    io.save(sheet.path_in(folder, name), picture.text().bytes) returned _
-  }
-
-  path = sheet.path_in(folder, name)
-  io.save(path, picture.text())
-  io.print_error("saved {path}")
 }
 
 fn main() -> u8 {

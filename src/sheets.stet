@@ -50,45 +50,45 @@ table explanation(reason: Reason) -> Str {
 type Panel { heading: Text, board: Html }
 
 // Whether the panel is a snapshot that has this step among its latest, which get their letters.
-spec fn Panel.letters(self, made: Verified, at: Int) -> Bool {
+spec fn Panel.letters(self, verified: Verified, at: Int) -> Bool {
   any start in 0..=at {
-    any end in at + 1..=made.steps.size {
-      @board == snapshot_board(made.puzzle, made.steps[..start], made.steps[start..end])
+    any end in at + 1..=verified.steps.size {
+      @board == snapshot_board(verified.puzzle, verified.steps[..start], verified.steps[start..end])
     }
   }
 }
 
 // Three snapshots, each a quarter of the steps further on, and then the finished map. The third
 // runs on to the last hard step, if that comes later.
-fn key_panels(made: Verified) -> List<Panel> {
+fn key_panels(verified: Verified) -> List<Panel> {
   // No coast or far pool step is left out.
-  claim every at, step in made.steps {
+  claim every at, step in verified.steps {
     if step.reason is :coast | :far_pool {
-      any panel in result { panel.letters(made, at) }
+      any panel in result { panel.letters(verified, at) }
     }
   }
 
-  first = made.steps.size.ceil_div(4)
-  second = made.steps.size.ceil_div(2)
-  var third = (3 * made.steps.size).ceil_div(4)
-  if made.steps.find_last_where(step => step.reason.is_hard) is some(last) {
+  first = verified.steps.size.ceil_div(4)
+  second = verified.steps.size.ceil_div(2)
+  var third = (3 * verified.steps.size).ceil_div(4)
+  if verified.steps.find_last_where(step => step.reason.is_hard) is some(last) {
     third = max(third, last + 1)
   }
 
   [
-    snapshot(made, 0, first),
-    snapshot(made, first, second),
-    snapshot(made, second, third),
-    Panel { heading: "The finished map", board: finished_board(made.puzzle, made.answer) },
+    snapshot(verified, 0, first),
+    snapshot(verified, first, second),
+    snapshot(verified, second, third),
+    Panel { heading: "The finished map", board: finished_board(verified.puzzle, verified.answer) },
   ]
 }
 
-fn snapshot(made: Verified, start: Int, end: Int) -> Panel {
-  claim every at in start..end { result.letters(made, at) }
+fn snapshot(verified: Verified, start: Int, end: Int) -> Panel {
+  claim every at in start..end { result.letters(verified, at) }
 
   Panel {
-    heading: "After {end} of {made.steps.size} steps",
-    board: snapshot_board(made.puzzle, made.steps[..start], made.steps[start..end]),
+    heading: "After {end} of {verified.steps.size} steps",
+    board: snapshot_board(verified.puzzle, verified.steps[..start], verified.steps[start..end]),
   }
 }
 
@@ -96,13 +96,13 @@ const heading_height = 30
 const legend_width = 600
 
 // The answer key: four panels, two by two, above a legend of the reasons.
-pub fn key_sheet(made: Verified, caption: Str) -> Html {
-  board_width = made.puzzle.grid.width * cell_size
+pub fn key_sheet(verified: Verified, caption: Str) -> Html {
+  board_width = verified.puzzle.grid.width * cell_size
   panel_width = max(board_width, legend_width / 2)
-  panel_height = heading_height + made.puzzle.grid.height * cell_size + line_height
+  panel_height = heading_height + verified.puzzle.grid.height * cell_size + line_height
   width = 2 * panel_width + 3 * margin
   var parts = List<Html>()
-  for at, panel in key_panels(made) {
+  for at, panel in key_panels(verified) {
     middle = margin + (at % 2) * (panel_width + margin) + panel_width / 2
     top = header_height + (at / 2) * panel_height
     parts.push(centered(middle, top + 18, 17, panel.heading))
@@ -119,7 +119,7 @@ pub fn key_sheet(made: Verified, caption: Str) -> Html {
     )
   )
   var y = legend_top + 14
-  is_hard = made.steps.any(step => step.reason.is_hard)
+  is_hard = verified.steps.any(step => step.reason.is_hard)
   for reason in Reason.all.filter(each => is_hard or not each.is_hard) {
     parts.push(placed((width - legend_width) / 2, y, legend_line(reason)))
     y += cell_size
