@@ -1,7 +1,13 @@
 // These tests run the real main on a simulated machine.
 import file_details
 import server/scenarios { CommandResult, main_host, read_file, write_file, run_command }
+import ./grader { reason_out }
+import ./grid { Grid }
+import ./levels { Level }
+import ./maker { Recipe }
 import ./patience { GaveUp }
+import ./sheets { key_sheet, puzzle_sheet }
+import ./text { puzzle_text }
 
 fn with_tool(scene: fn()) { scenarios.run(main, autostart: false, scene) }
 

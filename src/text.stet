@@ -2,6 +2,8 @@
 import ./grid { Cell }
 import ./rules { Puzzle }
 
+pub fn printout(caption: Str, puzzle: Puzzle) -> Text { "{caption}\n\n{puzzle_text(puzzle)}" }
+
 // Returns a line for each row, with a dot for each blank cell. The columns line up.
 pub fn puzzle_text(puzzle: Puzzle) -> Text {
   labels = Map.of(puzzle.clues, clue => (clue.cell, "{clue.size}"))
