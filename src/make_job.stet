@@ -1,7 +1,8 @@
 // The job of making a puzzle or a set, saving any sheets, and printing it.
+import cli
 import io
 import ./maker { Recipe, make }
-import ./options { Options }
+import ./options { Count, Options }
 import ./rules { Puzzle }
 import ./saving { check_folder, check_sheet_names, has_both_sheets, save, save_sheets }
 import ./sets { Made, PuzzleSet, are_different }
@@ -62,8 +63,7 @@ spec fn is_as_asked(puzzle: Puzzle, options: Options) -> Bool {
     and every clue in puzzle.clues { clue.size <= (options.largest else 9) }
 }
 
-// Makes the one puzzle or the set that the options ask for, and checks that its sheets can be
-// saved.
+// Makes the one puzzle or the set that the options ask for.
 fn make_all(options: Options) -> List<Made> {
   claim if succeeds {
     result.size == (options.count else 1) and are_different(result)
@@ -92,19 +92,27 @@ fn make_all(options: Options) -> List<Made> {
     }
   }
 
-  first = options.choose_recipe()
-  count = options.count else {
-    // This comes first, so that nobody waits through a long search to learn of a bad folder.
-    if options.out is some(folder) { check_sheet_names(folder.path(), first.name()) }
-    return [Made.of(first)]
+  recipe = options.choose_recipe()
+  match options.count {
+    none => [make_one(recipe, options.out)]
+    some(count) => make_set(recipe, count, options.out)
   }
+}
 
-  // A seed that's passed over needs no sheets, so a name isn't checked until it has a puzzle.
-  if options.out is some(folder) { check_folder(folder.path()) }
+// The names are checked first, so that nobody waits through a long search to learn of a bad one.
+fn make_one(recipe: Recipe, out: cli.File?) -> Made {
+  if out is some(folder) { check_sheet_names(folder.path(), recipe.name()) }
+  Made.of(recipe)
+}
+
+// Only the folder can be checked first. A seed that's passed over needs no sheets, so its names
+// aren't checked until it has a puzzle.
+fn make_set(first: Recipe, count: Count, out: cli.File?) -> List<Made> {
+  if out is some(folder) { check_folder(folder.path()) }
   var set = PuzzleSet.new(first)
   for at in 0..count {
     set.add_next()
-    if options.out is some(folder) {
+    if out is some(folder) {
       check_sheet_names(folder.path(), set.members[at].recipe.name())
     }
   }
