@@ -2,6 +2,7 @@
 // keeps no more than a grid's worth, so a file of any size is safe.
 must only panic explicitly
 
+import ./digits { CellCount, with_digit }
 import ./grid { Cell, Grid, Side, most_cells }
 import ./rules { Clue, Puzzle }
 import ./stated_size { StatedSize }
@@ -32,14 +33,11 @@ pub Malformed is Shown {
   }
 }
 
-// What's written in a cell, with 0 for a dot.
-type Entry = Int where 0 <= it <= most_cells
-
-type Word = not_begun | dot | number(Entry)
+type Word = not_begun | dot | number(CellCount)
 
 // A line keeps its problem until it's known to be a row, since it may turn out to be a caption.
 type Line {
-  entries: List<Entry> = [],
+  entries: List<CellCount> = [],  // with 0 for a dot
   word: Word = :not_begun,
   problem: Problem? = none,
   has_prose: Bool = false,  // anything but dots, digits and spaces
@@ -57,8 +55,8 @@ fn Line.add(edit self, byte: u8) {
 fn Word.followed_by(self, byte: u8) -> Word? {
   match self {
     :not_begun if byte == '.' => :dot
-    :not_begun => :number(try byte.to_digit(10))
-    :number(start) => :number(try Entry.of(10 * start + try byte.to_digit(10)))
+    :not_begun => :number(try with_digit(0, byte))
+    :number(start) => :number(try with_digit(start, byte))
     :dot => none
   }
 }
@@ -86,7 +84,7 @@ pub type Reading {
   line_number: Int = 1,
   first_line: Line? = none,  // If it may be a caption, it waits here for the second to tell.
   caption_size: StatedSize = StatedSize.new(),
-  rows: List<List<Entry>> = [],
+  rows: List<List<CellCount>> = [],
   first_blank: Int? = none,
 }
 

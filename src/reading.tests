@@ -76,7 +76,7 @@ type SmallSide = Int where 2 <= it <= 12
 test "whatever is printed reads back, wherever the bytes are split" (
   width: SmallSide,
   height: SmallSide,
-  entries: List<Entry>,
+  entries: List<CellCount>,
   caption: Text,
   chunk_size: SmallSide,
 ) {

@@ -2,7 +2,8 @@
 // caption may be of any length.
 must only panic explicitly
 
-import ./grid { Grid, most_cells }
+import ./digits { CellCount, with_digit }
+import ./grid { Grid }
 
 type Stage =
   | before_width
@@ -27,22 +28,16 @@ table next_stage(stage: Stage, byte: u8) -> Stage {
   _                            | _         => :absent
 }
 
-type Length = Int where 0 <= it <= most_cells
-
 // A width or a height is none once it's too large for any grid.
-pub type StatedSize { stage: Stage = :before_width, width: Length? = 0, height: Length? = 0 }
+pub type StatedSize { stage: Stage = :before_width, width: CellCount? = 0, height: CellCount? = 0 }
 
 pub fn StatedSize.new() -> StatedSize { StatedSize {} }
 
 pub fn StatedSize.add(edit self, byte: u8) {
   if @stage is :found | :absent { return }
   @stage = next_stage(@stage, byte)
-  if @stage is :in_width { @width = with_digit(@width, byte) }
-  if @stage is :in_height { @height = with_digit(@height, byte) }
-}
-
-fn with_digit(start: Length?, digit: u8) -> Length? {
-  Length.of(10 * try start + try digit.to_digit(10))
+  if @stage is :in_width and @width is some(start) { @width = with_digit(start, byte) }
+  if @stage is :in_height and @height is some(start) { @height = with_digit(start, byte) }
 }
 
 // A caption that doesn't begin with a size allows any grid.
