@@ -2,6 +2,7 @@
 // keeps no more than a grid's worth, so a file of any size is safe.
 must only panic explicitly
 
+import ./byte_order_mark { MarkFilter }
 import ./digits { CellCount, with_digit }
 import ./grid { Cell, Grid, Side, most_cells }
 import ./rules { Clue, Puzzle }
@@ -76,10 +77,8 @@ fn Line.is_blank(self) -> Bool { @entries.is_empty() and @problem is none }
 
 fn Line.may_be_caption(self) -> Bool { @has_prose or @is_blank() }
 
-const byte_order_mark = "\u{feff}"
-
 pub type Reading {
-  opening: List<u8> = [],  // the file's first bytes, as many as a byte-order mark has
+  mark_filter: MarkFilter = MarkFilter.new(),
   line: Line = Line {},
   line_number: Int = 1,
   first_line: Line? = none,  // If it may be a caption, it waits here for the second to tell.
@@ -91,18 +90,12 @@ pub type Reading {
 pub fn Reading.new() -> Reading { Reading {} }
 
 pub fn Reading.add(edit self, bytes: [u8]) {
-  for byte in bytes {
+  for byte in @mark_filter.pass(bytes) {
     match byte {
       '\n' => @end_line()
       '\r' => {}
       '\t' => @line.add(' ')
       else => @line.add(byte)
-    }
-
-    // A mark may come in pieces, so it's taken back once it's whole.
-    if @opening.size < byte_order_mark.size {
-      @opening.push(byte)
-      if @opening == byte_order_mark.bytes { @line = Line {} }
     }
   }
 }

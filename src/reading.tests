@@ -59,6 +59,10 @@ test "a grid needs two rows" {
   expect read_text(text) fails Malformed { problem: :short, line: none }
 }
 
+test "a file that ends within a byte-order mark, or just after it, has too few rows" {
+  expect read_text("\u{feff}".bytes[..each(1..=3)]) fails Malformed { problem: :short, line: none }
+}
+
 fn dots(width: Int, height: Int) -> Text { "{". ".repeat(width)}\n".repeat(height) }
 
 test "a grid may have 2,500 cells, and no more" {
