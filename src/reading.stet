@@ -2,11 +2,11 @@
 // keeps no more than a grid's worth, so a file of any size is safe.
 must only panic explicitly
 
-import ./byte_order_mark { MarkFilter }
+import ./caption { Caption }
+import ./cleaner { Cleaner }
 import ./digits { CellCount, with_digit }
 import ./grid { Cell, Grid, Side, most_cells }
 import ./rules { Clue, Puzzle }
-import ./stated_size { StatedSize }
 
 pub type Problem = bad_word | ragged | gap | narrow | short | too_large | wrong_size(actual: Grid)
 
@@ -41,13 +41,9 @@ type Line {
   entries: List<CellCount> = [],  // with 0 for a dot
   word: Word = :not_begun,
   problem: Problem? = none,
-  has_prose: Bool = false,  // anything but dots, digits and spaces
-  stated_size: StatedSize = StatedSize.new(),
 }
 
 fn Line.add(edit self, byte: u8) {
-  if byte is not '.' | '0'..='9' | ' ' { @has_prose = true }
-  @stated_size.add(byte)
   if @problem is not none { return }
   if byte == ' ' { return @end_word() }
   if @word.followed_by(byte) is some(word) { @word = word } else { @problem = :bad_word }
@@ -75,45 +71,48 @@ fn Line.end_word(edit self) {
 
 fn Line.is_blank(self) -> Bool { @entries.is_empty() and @problem is none }
 
-fn Line.may_be_caption(self) -> Bool { @has_prose or @is_blank() }
+// Line 1 is a caption if it has prose or is blank, and line 2 is blank. Otherwise it's a row.
+type Stage =
+  | first_line(Caption)
+  | second_line(Caption, as_row: Line)  // Line 1 is kept both ways, until this one ends.
+  | rows(Caption?)
 
 pub type Reading {
-  mark_filter: MarkFilter = MarkFilter.new(),
+  cleaner: Cleaner = Cleaner.new(),
+  stage: Stage = :first_line(Caption.new()),
   line: Line = Line {},
   line_number: Int = 1,
-  first_line: Line? = none,  // If it may be a caption, it waits here for the second to tell.
-  caption_size: StatedSize = StatedSize.new(),
   rows: List<List<CellCount>> = [],
   first_blank: Int? = none,
 }
 
 pub fn Reading.new() -> Reading { Reading {} }
 
-pub fn Reading.add(edit self, bytes: [u8]) {
-  for byte in @mark_filter.pass(bytes) {
-    match byte {
-      '\n' => @end_line()
-      '\r' => {}
-      '\t' => @line.add(' ')
-      else => @line.add(byte)
-    }
+pub fn Reading.add(edit self, chunk: [u8]) {
+  text = @cleaner.clean(chunk)
+  if edit @stage is :first_line(caption) { caption.add(text.cut('\n').0) }
+  for byte in text {
+    if byte == '\n' { @end_line() } else { @line.add(byte) }
   }
 }
 
 fn Reading.end_line(edit self) {
   var line = replace(edit @line, Line {})
   line.end_word()
-  if @line_number == 1 and line.may_be_caption() {
-    @first_line = line
-  } else if @first_line.take() is some(first) {
-    if line.is_blank() {
-      @caption_size = first.stated_size
-    } else {
+  match @stage {
+    :first_line(caption) if caption.has_prose or line.is_blank() =>
+      @stage = :second_line(caption, line)
+    :first_line(_) => {
+      @add_row(line, 1)
+      @stage = :rows(none)
+    }
+    :second_line(caption, _) if line.is_blank() => @stage = :rows(caption)
+    :second_line(_, first) => {
       @add_row(first, 1)
       @add_row(line, 2)
+      @stage = :rows(none)
     }
-  } else {
-    @add_row(line, @line_number)
+    :rows(_) => @add_row(line, @line_number)
   }
 
   @line_number += 1
@@ -143,7 +142,7 @@ pub fn Reading.finish(take self) -> Puzzle {
   rows = reading.rows
   if rows.size < 2 { fail Malformed { problem: :short } }
   grid = Grid { width: side_of(rows[0].size), height: side_of(rows.size) }
-  if not reading.caption_size.allows(grid) {
+  if reading.stage is :rows(some(caption)) and not caption.allows(grid) {
     fail Malformed { problem: :wrong_size(grid), line: 1 }
   }
 

@@ -1,5 +1,5 @@
-// Finds the size that a caption begins with, such as "10 x 9,". It takes a byte at a time, since a
-// caption may be of any length.
+// Reads a file's first line as a caption, for any size that it begins with, such as "10 x 9,". It
+// takes a piece at a time, since the line may be of any length.
 must only panic explicitly
 
 import ./digits { CellCount, with_digit }
@@ -29,18 +29,28 @@ table next_stage(stage: Stage, byte: u8) -> Stage {
 }
 
 // A width or a height is none once it's too large for any grid.
-pub type StatedSize { stage: Stage = :before_width, width: CellCount? = 0, height: CellCount? = 0 }
+pub type Caption {
+  pub readonly has_prose: Bool = false,  // anything but dots, digits and spaces
+  stage: Stage = :before_width,
+  width: CellCount? = 0,
+  height: CellCount? = 0,
+}
 
-pub fn StatedSize.new() -> StatedSize { StatedSize {} }
+pub fn Caption.new() -> Caption { Caption {} }
 
-pub fn StatedSize.add(edit self, byte: u8) {
-  if @stage is :found | :absent { return }
-  @stage = next_stage(@stage, byte)
-  if @stage is :in_width and @width is some(start) { @width = with_digit(start, byte) }
-  if @stage is :in_height and @height is some(start) { @height = with_digit(start, byte) }
+const row_bytes = ascii_set(". 0123456789")
+
+pub fn Caption.add(edit self, piece: [u8]) {
+  @has_prose = @has_prose or piece.skip(0, row_bytes) < piece.size
+  for byte in piece {
+    if @stage is :found | :absent { return }
+    @stage = next_stage(@stage, byte)
+    if @stage is :in_width and @width is some(start) { @width = with_digit(start, byte) }
+    if @stage is :in_height and @height is some(start) { @height = with_digit(start, byte) }
+  }
 }
 
 // A caption that doesn't begin with a size allows any grid.
-pub fn StatedSize.allows(self, grid: Grid) -> Bool {
+pub fn Caption.allows(self, grid: Grid) -> Bool {
   @stage is not :found or (@width == grid.width and @height == grid.height)
 }
