@@ -21,31 +21,25 @@ pub fn solve(puzzle: Puzzle, level: Level) -> Attempt {
   loop {
     decreases solver.unknowns()
 
-    if solver.easiest_deduction(level) is some(Deduction { reason, spots, is_insight, stall }) {
-      insights += Int(is_insight)
-      if stall is some(needed) { grade.note_stall(needed) }
-      solver.settle(spots, reason, edit steps)
-      continue
-    }
-
-    if level is not :hard { break }
-
-    // Both are found before either is settled, so that they count as one stall.
-    var survey = Survey.of(solver)
-    (coasts, far_pools) = (survey.coasts(solver), survey.far_pools(solver))
-    if coasts.is_empty() and far_pools.is_empty() { break }
-    insights += 1
-    grade.note_stall(:hard)
-    solver.settle(coasts, :coast, edit steps)
-    solver.settle(far_pools, :far_pool, edit steps)
+    deduction = solver.easiest_deduction(level) else break
+    insights += Int(deduction.is_insight)
+    if deduction.stall is some(needed) { grade.note_stall(needed) }
+    solver.settle(deduction.findings, edit steps)
   }
 
   unsettled = solver.chart.spots_marked(:unknown).map(spot => solver.chart.cell_at(spot))
   Attempt { steps, unsettled, insights, grade }
 }
 
-// `stall` is the level that it takes, if that's above easy.
-type Deduction { reason: Reason, spots: List<Int>, is_insight: Bool = false, stall: Level? = none }
+// A spot that can be settled, and why.
+type Finding { spot: Int, reason: Reason }
+
+fn because(reason: Reason, spots: [Int]) -> List<Finding> {
+  spots.map(spot => Finding { spot, reason })
+}
+
+// Its findings are settled together. `stall` is the level that it takes, if that's above easy.
+type Deduction { findings: List<Finding>, is_insight: Bool = false, stall: Level? = none }
 
 // Land that's known to be connected. It's a *stray* until it's joined to a number.
 type Piece { spots: List<Int>, number: Int? }
@@ -58,7 +52,7 @@ type Solver {
   pieces: List<Piece>,
   piece_at: List<Int>,
 
-  // The first three rules only look where something has changed since they last did.
+  // The first three reasons only look where something has changed since they last did.
   shores_to_check: List<Int>,      // pieces that have grown
   pools_to_check: List<Int> = [],  // spots of new water
   exits_to_check: List<Int>,       // pieces that have grown, or lost an exit
@@ -80,19 +74,23 @@ fn Solver.new(puzzle: Puzzle) -> Solver {
 
 spec fn Solver.unknowns(self) -> Int { @chart.marks.count(mark => mark is :unknown) }
 
-fn Solver.settle(edit self, spots: [Int], reason: Reason, edit steps: List<Step>) {
+spec fn Solver.are_unsettled(self, findings: [Finding]) -> Bool {
+  every finding in findings { @chart.has_marked([finding.spot], :unknown) }
+}
+
+fn Solver.settle(edit self, findings: [Finding], edit steps: List<Step>) {
   claim @unknowns() <= (old self).unknowns()
-  claim if spots.is_empty() { @chart == old @chart }
-  claim if spots.size > 0 and (old self).chart.has_marked(spots, :unknown) {
+  claim if findings.is_empty() { @chart == old @chart }
+  claim if findings.size > 0 and (old self).are_unsettled(findings) {
     @unknowns() < (old self).unknowns()
   }
 
   spec before = @unknowns()
-  spec are_unknown = @chart.has_marked(spots, :unknown)
-  for at, spot in spots {
+  spec were_unsettled = @are_unsettled(findings)
+  for at, Finding { spot, reason } in findings {
     invariant @unknowns() <= before
-    invariant if are_unknown {
-      @unknowns() < before or (at == 0 and @chart.has_marked(spots, :unknown))
+    invariant if were_unsettled {
+      @unknowns() < before or (at == 0 and @are_unsettled(findings))
     }
 
     if @chart.marks[spot] is not :unknown { continue }  // It was found twice.
@@ -138,46 +136,51 @@ fn Solver.pieces_beside(self, spot: Int) -> [Int; 4] {
   ids
 }
 
-// Tries the rules in the order that a person would, and returns all that the first useful one
-// finds.
+// Tries the reasons in the order that a person would, and returns all that the first useful one
+// finds. It returns none only if this level is stuck.
 fn Solver.easiest_deduction(edit self, level: Level) -> Deduction? {
   claim @chart == old @chart
-  claim if result is some(found) {
-    found.spots.size > 0 and @chart.has_marked(found.spots, :unknown)
-  }
+  claim if result is some(found) { found.findings.size > 0 and @are_unsettled(found.findings) }
 
-  separating = @separating_spots()
-  if not separating.is_empty() { return Deduction { reason: :separation, spots: separating } }
-  pooling = @pooling_spots()
-  if not pooling.is_empty() { return Deduction { reason: :pool, spots: pooling } }
-  exits = @exits_to_check.filter_map(id => @only_exit(@pieces[id]))
-  @exits_to_check.clear()
-  if not exits.is_empty() { return Deduction { reason: :island_escape, spots: exits } }
-  straits = straits_of(@chart)
-  if not straits.is_empty() { return Deduction { reason: :water_escape, spots: straits } }
+  separations = @separations()
+  if not separations.is_empty() { return Deduction { findings: separations } }
+  pools = @pools()
+  if not pools.is_empty() { return Deduction { findings: pools } }
+  exits = @only_exits()
+  if not exits.is_empty() { return Deduction { findings: exits } }
+  straits = because(:water_escape, straits_of(@chart))
+  if not straits.is_empty() { return Deduction { findings: straits } }
+
   var survey = Survey.of(self)
-  distant = @chart.spots_marked(:unknown).filter(spot => survey.reached_by[spot] == no_piece)
+  var distant = @chart.spots_marked(:unknown)
+  distant.retain(spot => survey.reached_by[spot] == no_piece)
   if not distant.is_empty() {
-    return Deduction { reason: :reach, spots: distant, is_insight: true }
+    return Deduction { findings: because(:reach, distant), is_insight: true }
   }
 
   if level is :easy { return none }
-  bridges = survey.bridges(self)
+  bridges = because(:island_escape, survey.bridges(self))
   if not bridges.is_empty() {
-    return Deduction { reason: :island_escape, spots: bridges, is_insight: true, stall: :medium }
+    return Deduction { findings: bridges, is_insight: true, stall: :medium }
   }
 
-  none
+  if level is :medium { return none }
+
+  // The two hard reasons make one deduction, so that they count as one stall.
+  findings = because(:coast, survey.coasts(self)) + because(:far_pool, survey.far_pools(self))
+  if findings.is_empty() { none } else { Deduction { findings, is_insight: true, stall: :hard } }
 }
 
-fn Solver.separating_spots(edit self) -> List<Int> {
-  claim @chart == old @chart and @chart.has_marked(result, :unknown)
+fn Solver.separations(edit self) -> List<Finding> {
+  claim @chart == old @chart and @are_unsettled(result)
 
-  var found = List<Int>()
+  var found = List<Finding>()
   for id in @shores_to_check {
     for spot in @pieces[id].spots {
       for next in @chart.neighbors(spot) {
-        if @chart.marks[next] is :unknown and @must_separate(next) { found.push(next) }
+        if @chart.marks[next] is :unknown and @must_separate(next) {
+          found.push(Finding { spot: next, reason: :separation })
+        }
       }
     }
   }
@@ -200,21 +203,32 @@ fn Solver.must_separate(self, spot: Int) -> Bool {
   number is some(limit) and size > limit
 }
 
-fn Solver.pooling_spots(edit self) -> List<Int> {
-  claim @chart == old @chart and @chart.has_marked(result, :unknown)
+fn Solver.pools(edit self) -> List<Finding> {
+  claim @chart == old @chart and @are_unsettled(result)
 
-  var found = List<Int>()
+  var found = List<Finding>()
   for water in @pools_to_check {
     for corner in @chart.corners_around(water) {
       block = @chart.block(corner)
       if block.count(spot => @chart.marks[spot] is :water) < 3 { continue }
       if block.first_where(spot => @chart.marks[spot] is :unknown) is some(last) {
-        found.push(last)
+        found.push(Finding { spot: last, reason: :pool })
       }
     }
   }
 
   @pools_to_check.clear()
+  found
+}
+
+fn Solver.only_exits(edit self) -> List<Finding> {
+  claim @chart == old @chart and @are_unsettled(result)
+
+  found = @exits_to_check.filter_map(id => {
+    Finding { spot: try @only_exit(@pieces[id]), reason: :island_escape }
+  })
+
+  @exits_to_check.clear()
   found
 }
 
