@@ -43,7 +43,7 @@ pub fn snapshot_board(puzzle: Puzzle, earlier: [Step], latest: [Step]) -> Html {
 pub fn finished_board(puzzle: Puzzle, answer: Answer) -> Html {
   land = answer.islands.flat_map(island => island).map(cell => shaded(cell, :land))
   water = answer.water.map(cell => shaded(cell, :water))
-  "{land}{water}{coast(answer)}{blank_board(puzzle)}"
+  "{land}{water}{outline(answer)}{blank_board(puzzle)}"
 }
 
 // Draws a step's cell, with the letter of its reason.
@@ -63,8 +63,8 @@ fn shaded(cell: Cell, shade: Shade) -> Html {
     """
 }
 
-// Outlines the islands, which keeps them clear when the key is printed in gray.
-fn coast(answer: Answer) -> Html {
+// The islands' outline keeps them clear when the key is printed in gray.
+fn outline(answer: Answer) -> Html {
   water = Set.of(answer.water)
   var lines = ""
   for cell in answer.islands.flat_map(island => island) {

@@ -118,7 +118,7 @@ fn is_forced(puzzle: Puzzle, known: Known, step: Step) -> Bool {
     :water_escape => is_water_parted(puzzle, known, step.cell)
     :island_escape => is_hemmed_in(puzzle, known, step.cell)
     :pool => is_pooled(known, step.cell)
-    :coast => is_skirted(puzzle, known, step.cell)
+    :coast => is_coast(puzzle, known, step.cell)
     :far_pool => is_pooled_far_off(puzzle, known, step.cell)
   }
 
@@ -264,7 +264,7 @@ fn is_pooled_far_off(puzzle: Puzzle, known: Known, cell: Cell) -> Bool {
 
 // Whether some number lacks three cells at most, and every way to finish its island borders this
 // cell.
-fn is_skirted(puzzle: Puzzle, known: Known, cell: Cell) -> Bool {
+fn is_coast(puzzle: Puzzle, known: Known, cell: Cell) -> Bool {
   proved require has_numbers(known, puzzle)
   claim if result { is_on_coast(cell, puzzle, known) }
 

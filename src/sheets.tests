@@ -154,7 +154,7 @@ fn square_of(cell: Cell, grid: Grid, frame: Area) -> Area {
 }
 
 // The frame has a thin line between each two cells, a heavy one between land and water, and no
-// others. Without `land`, there's no coast.
+// others. Without `land`, there's no outline.
 fn expect_lines(picture: Picture, grid: Grid, frame: Area, land: Set<Cell> = Set()) {
   lines = picture.paints.filter(paint => paint.shape is :line and paint.area.overlaps(frame))
   var expected_length = 0.0
@@ -165,11 +165,11 @@ fn expect_lines(picture: Picture, grid: Grid, frame: Area, land: Set<Cell> = Set
       (cell.moved(1, 0), Area { ..square, top: square.bottom }),
     ] {
       if not grid.has(next) { continue }
-      is_coast = land.has(cell) != land.has(next)
+      is_outlined = land.has(cell) != land.has(next)
       along = lines.filter(line => line.area.holds(edge))
       expect along.count(line => line.weight < 1.0) == 1
-      expect along.count(line => line.weight >= 1.5) == Int(is_coast)
-      expected_length += length_of(edge) * F64(1 + Int(is_coast))
+      expect along.count(line => line.weight >= 1.5) == Int(is_outlined)
+      expected_length += length_of(edge) * F64(1 + Int(is_outlined))
     }
   }
 
@@ -178,7 +178,7 @@ fn expect_lines(picture: Picture, grid: Grid, frame: Area, land: Set<Cell> = Set
 
 fn length_of(line: Area) -> F64 { line.right - line.left + line.bottom - line.top }
 
-test "the lines mark out every cell on both sheets, and the finished map's coast" (
+test "the lines mark out every cell on both sheets, and the finished map's islands" (
   width: SmallSide,
   height: SmallSide,
   seed: u64,
