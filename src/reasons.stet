@@ -7,6 +7,10 @@ import ./steps { Step }
 // The cells that have been settled. A number's cell is land from the start.
 pub data Known { land: Set<Cell>, water: Set<Cell> }
 
+pub fn Known.at_start(puzzle: Puzzle) -> Known {
+  Known { land: Set.of(puzzle.clues.map(clue => clue.cell)), water: Set() }
+}
+
 pub fn Known.has(self, cell: Cell) -> Bool { @land.has(cell) or @water.has(cell) }
 
 pub fn Known.settle(edit self, cell: Cell, is_land: Bool) {

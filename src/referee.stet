@@ -58,7 +58,7 @@ spec fn is_true_of(answer: Answer, cell: Cell, says_land: Bool) -> Bool {
 pub fn verify(puzzle: Puzzle, steps: [Step]) -> Verified? {
   claim if result is some(verified) { verified.puzzle == puzzle and verified.steps == steps }
 
-  var known = Known { land: Set.of(puzzle.clues.map(clue => clue.cell)), water: Set() }
+  var known = Known.at_start(puzzle)
   for at, step in steps {
     invariant every answer: Answer {
       if solves(answer, puzzle) { agrees(answer, known) }
@@ -79,16 +79,12 @@ pub fn verify(puzzle: Puzzle, steps: [Step]) -> Verified? {
 // Whether the numbers and these steps already break a rule, however the other cells are settled. It
 // takes the steps on trust.
 pub fn is_dead_end(puzzle: Puzzle, steps: [Step]) -> Bool {
-  var known = Known { land: Set.of(puzzle.clues.map(clue => clue.cell)), water: Set() }
+  var known = Known.at_start(puzzle)
   for step in steps { known.settle(step.cell, step.reason.makes_land) }
-
-  // Each test supposes something of one cell, which changes nothing if it's already so, or if the
-  // cell is outside the grid.
-  outside = Cell { row: -1, column: -1 }
   puzzle.clues.any(clue => is_overgrown(puzzle, known, clue.cell))
     or known.water.any(cell => is_pooled(known, cell))
-    or is_water_parted(puzzle, known, outside)
-    or is_hemmed_in(puzzle, known, outside)
+    or has_parted_water(puzzle, known)
+    or lacks_room(puzzle, known)
 }
 
 spec fn agrees(answer: Answer, known: Known) -> Bool {
@@ -155,11 +151,26 @@ fn is_pooled(known: Known, cell: Cell) -> Bool {
 fn is_water_parted(puzzle: Puzzle, known: Known, cell: Cell) -> Bool {
   claim if result { would_cut_water(cell, puzzle, known) }
 
+  has_parted_water(puzzle, supposing_land(known, cell))
+}
+
+fn supposing_land(known: Known, cell: Cell) -> Known {
+  var supposed = copy known
+  supposed.land.add(cell)
+  supposed
+}
+
+// Whether some water is already cut off from the rest.
+fn has_parted_water(puzzle: Puzzle, known: Known) -> Bool {
+  claim if result {
+    every lake: List<Cell> { not could_be_lake(lake, puzzle, known) }
+  }
+
   if known.water.is_empty() { return false }
-  rest = puzzle.grid.cells().filter(other => other != cell and not known.land.has(other))
+  rest = puzzle.grid.cells().filter(cell => not known.land.has(cell))
   flooded = flood(known.water.key_at(0), Set.of(rest))
   prove every lake: List<Cell> {
-    if could_be_lake(lake, puzzle, known) and not lake.has(cell) {
+    if could_be_lake(lake, puzzle, known) {
       every water in lake { flooded.has(water) }
     }
   } by {
@@ -192,39 +203,76 @@ fn is_hemmed_in(puzzle: Puzzle, known: Known, cell: Cell) -> Bool {
     would_stunt(cell, puzzle, known) or would_strand(cell, puzzle, known)
   }
 
-  var supposed = copy known
-  supposed.water.add(cell)
-  prove every k in 0..puzzle.clues.size {
-    every island: List<Cell> {
-      if could_grow_to(island, k, puzzle, known) and not island.has(cell) {
-        could_grow_to(island, k, puzzle, supposed)
+  lacks_room(puzzle, supposing_water(known, cell))
+}
+
+fn supposing_water(known: Known, cell: Cell) -> Known {
+  // An island that does without the cell can grow just as before.
+  claim every puzzle: Puzzle {
+    every k in 0..puzzle.clues.size {
+      every island: List<Cell> {
+        if could_grow_to(island, k, puzzle, known) and not island.has(cell) {
+          could_grow_to(island, k, puzzle, result)
+        }
       }
     }
   }
 
-  owners = known_owners(puzzle, supposed)
-  var reached = Set<Cell>()
-  for k, clue in puzzle.clues {
-    invariant every done in 0..k {
+  var supposed = copy known
+  supposed.water.add(cell)
+  supposed
+}
+
+// Whether some number already has too little room, or some land is out of every number's reach.
+fn lacks_room(puzzle: Puzzle, known: Known) -> Bool {
+  proved require has_numbers(known, puzzle)
+
+  reached = all_rooms(puzzle, known, stop_if_cramped: true) else return true
+  not known.land.all(land => reached.has(land))
+}
+
+// Returns the cells that are in any number's room. Each room is slow to work out, so with
+// `stop_if_cramped` it returns none at the first that's too small for its number.
+fn all_rooms(puzzle: Puzzle, known: Known, stop_if_cramped: Bool = false) -> Set<Cell>? {
+  proved require has_numbers(known, puzzle)
+  claim if result is some(reached) {
+    every k in 0..puzzle.clues.size { encloses(reached, k, puzzle, known) }
+  }
+
+  claim if result is none {
+    stop_if_cramped and any k, clue in puzzle.clues {
       every island: List<Cell> {
-        if could_grow_to(island, done, puzzle, supposed) {
-          every land in island { reached.has(land) }
-        }
+        if could_grow_to(island, k, puzzle, known) { island.size < clue.size }
       }
     }
+  }
 
-    room = room_of(k, puzzle, supposed, owners)
+  owners = known_owners(puzzle, known)
+  var reached = Set<Cell>()
+  for k, clue in puzzle.clues {
+    invariant every done in 0..k { encloses(reached, done, puzzle, known) }
+
+    room = room_of(k, puzzle, known, owners)
     prove every island: List<Cell> {
-      if could_grow_to(island, k, puzzle, supposed) { island.size <= room.size }
+      if could_grow_to(island, k, puzzle, known) { island.size <= room.size }
     } by {
       pigeonhole(island, land => land, room.keys())
     }
 
-    if room.size < clue.size { return true }
+    if stop_if_cramped and room.size < clue.size { return none }
     reached.add_all(room)
   }
 
-  not known.land.all(land => reached.has(land))
+  reached
+}
+
+// Whether clue k's island stays within these cells, however it grows.
+spec fn encloses(cells: Set<Cell>, k: Int, puzzle: Puzzle, known: Known) -> Bool {
+  every island: List<Cell> {
+    if could_grow_to(island, k, puzzle, known) {
+      every land in island { cells.has(land) }
+    }
+  }
 }
 
 // Whether, as water, the cell would leave some two-by-two block outside every number's room.
@@ -232,30 +280,7 @@ fn is_pooled_far_off(puzzle: Puzzle, known: Known, cell: Cell) -> Bool {
   proved require has_numbers(known, puzzle)
   claim if result { would_pool_far_off(cell, puzzle, known) }
 
-  var supposed = copy known
-  supposed.water.add(cell)
-  owners = known_owners(puzzle, supposed)
-  var reached = Set<Cell>()
-  for k in 0..puzzle.clues.size {
-    invariant every done in 0..k {
-      every island: List<Cell> {
-        if could_grow_to(island, done, puzzle, supposed) {
-          every land in island { reached.has(land) }
-        }
-      }
-    }
-
-    reached.add_all(room_of(k, puzzle, supposed, owners))
-  }
-
-  prove every k in 0..puzzle.clues.size {
-    every island: List<Cell> {
-      if could_grow_to(island, k, puzzle, known) and not island.has(cell) {
-        could_grow_to(island, k, puzzle, supposed)
-      }
-    }
-  }
-
+  reached = all_rooms(puzzle, supposing_water(known, cell)) else panic("it wasn't asked to stop")
   prove every far: Cell { reached.has(far) or is_cut_off_by(cell, far, puzzle, known) }
   puzzle.grid.cells().any(corner => {
     corner.block().all(far => puzzle.grid.has(far) and not reached.has(far))

@@ -68,7 +68,7 @@ test "the solver takes only forced steps, and misses none but an island's escape
   var rng = random.new(seed)
   puzzle = Lake.grow(Grid { width, height }, rng.between(2, 9), edit rng).puzzle()
   attempt = solve(puzzle, level)
-  var known = Known { land: Set.of(puzzle.clues.map(clue => clue.cell)), water: Set() }
+  var known = Known.at_start(puzzle)
   for step in attempt.steps {
     expect is_forced(puzzle, known, step)
     known.settle(step.cell, step.reason.makes_land)
