@@ -4,6 +4,7 @@ import ./lake { Lake }
 import ./level_model { Position, model_grade }
 import ./model { all_answers, puzzle_drawn }
 import ./rules { Clue }
+import ./samples { SideUpTo12 }
 
 test "a puzzle whose settled cells break a rule has no answer" {
   drawing = each(
@@ -57,11 +58,9 @@ test "on numbers that are scattered at random, trying every shading bears out th
   expect verdicts.size == 3 and verdicts.all((_, count) => count >= 20)
 }
 
-type MiddlingSide = Int where 2 <= it <= 12
-
 test "a puzzle that has an answer is never said to have none" (
-  width: MiddlingSide,
-  height: MiddlingSide,
+  width: SideUpTo12,
+  height: SideUpTo12,
   seed: u32,
 ) {
   var rng = random.new(seed)
@@ -71,8 +70,8 @@ test "a puzzle that has an answer is never said to have none" (
 
 // One wrong number lets the solver get far before anything gives way.
 test "a puzzle with a misprint is solved or refused, and nothing panics" (
-  width: MiddlingSide,
-  height: MiddlingSide,
+  width: SideUpTo12,
+  height: SideUpTo12,
   seed: u32,
 ) {
   var rng = random.new(seed)

@@ -1,7 +1,7 @@
 import random
 import ./model { obeys_rules }
+import ./samples { SideUpTo9 }
 
-type SmallSide = Int where 2 <= it <= 9
 type SmallLargest = Int where 2 <= it <= 30
 
 fn Lake.land(self) -> Set<Cell> {
@@ -20,8 +20,8 @@ test "a lake that runs out of tries gives up" {
 }
 
 test "a lake obeys the rules when it's grown, and after each change" (
-  width: SmallSide,
-  height: SmallSide,
+  width: SideUpTo9,
+  height: SideUpTo9,
   largest: SmallLargest,
   seed: u32,
   changes: List<Change>,

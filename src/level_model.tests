@@ -1,5 +1,5 @@
-// A slow, plain model of the reasons and the levels, from the ticket's words. It calls none of the
-// program's logic, and works everything out afresh for each cell.
+// A slow, plain model of the reasons and the levels, from README.md and NOTES.md. It calls none of
+// the program's logic, and works everything out afresh for each cell.
 import ./grid { Cell }
 import ./levels { Grade, Level }
 import ./model { every_cell, pieces }

@@ -2,17 +2,17 @@
 import file_details
 import server/scenarios { CommandResult, main_host, read_file, write_file, run_command }
 import ./grader { reason_out }
-import ./grid { Grid }
 import ./levels { Level }
 import ./maker { Recipe }
 import ./patience { GaveUp }
+import ./samples { recipe_for }
 import ./sheets { key_sheet, puzzle_sheet }
 import ./text { puzzle_text }
 
 fn with_tool(scene: fn()) { scenarios.run(main, autostart: false, scene) }
 
 test "it prints the puzzle that the options ask for" with scenarios {
-  made = make(Recipe { grid: Grid { width: 6, height: 4 }, largest: 5, seed: 7 })
+  made = make(recipe_for(6, 4, 7, largest: 5))
   with_tool(() => {
     expect run_command("--width 6 --height 4 --largest 5 --seed 7")
       == CommandResult { stdout: "6 x 4, islands up to 5, seed 7\n\n{puzzle_text(made.puzzle)}" }
@@ -69,7 +69,7 @@ test "a grid of just 2,500 cells is accepted" with scenarios {
 }
 
 test "--out makes the folder and saves the sheets there" with scenarios {
-  recipe = Recipe { grid: Grid { width: 6, height: 4 }, largest: 9, seed: 7 }
+  recipe = recipe_for(6, 4, 7)
   made = make(recipe)
   with_tool(() => {
     expect run_command("--width 6 --height 4 --seed 7 --out club/june") == CommandResult {
@@ -479,7 +479,7 @@ test "a medium puzzle with --largest 2 is refused at once, and no folder is made
 test "on a grid with room, options give a puzzle, or are refused and no search would find one"
     with scenarios {
   (level, largest) = (each(Level.all), each(2..=4))
-  recipe = Recipe { grid: Grid { width: 6, height: 6 }, largest, seed: 1, level }
+  recipe = recipe_for(6, 6, 1, level, largest)
   var exit_code = 0
   _ = make(recipe) catch GaveUp(_) { exit_code = 2 }
   with_tool(() => {

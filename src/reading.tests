@@ -1,6 +1,6 @@
 import ./grader { graded_caption }
-import ./maker { Recipe }
 import ./model { puzzle_drawn }
+import ./samples { SideUpTo12, recipe_for }
 import ./text { puzzle_text }
 
 fn read_text(text: [u8]) -> Puzzle {
@@ -75,14 +75,14 @@ test "a grid may have 2,500 cells, and no more" {
   }
 }
 
-type SmallSide = Int where 2 <= it <= 12
+type ChunkSize = Int where 2 <= it <= 12
 
 test "whatever is printed reads back, wherever the bytes are split" (
-  width: SmallSide,
-  height: SmallSide,
+  width: SideUpTo12,
+  height: SideUpTo12,
   entries: List<CellCount>,
   caption: Text,
-  chunk_size: SmallSide,
+  chunk_size: ChunkSize,
 ) {
   grid = Grid { width, height }
   clues = grid.cells().filter_map(cell => {
@@ -108,12 +108,12 @@ fn expect_under(caption: Str, grid: Grid, fits: Bool) {
 }
 
 test "a caption that the program wrote is read only above a grid of its size" (
-  width: SmallSide,
-  height: SmallSide,
+  width: SideUpTo12,
+  height: SideUpTo12,
 ) {
   grid = Grid { width, height }
   puzzle = Puzzle { grid, clues: [] }
-  for caption in [graded_caption(puzzle), Recipe { grid, largest: 9, seed: 1 }.caption(puzzle)] {
+  for caption in [graded_caption(puzzle), recipe_for(width, height, 1).caption(puzzle)] {
     expect_under(caption, Grid { width: height, height: width }, fits: width == height)
     for side in 2..=13 {
       expect_under(caption, Grid { width: side, height }, fits: side == width)
@@ -122,7 +122,8 @@ test "a caption that the program wrote is read only above a grid of its size" (
   }
 }
 
-// The ticket's words. The numbers stay as text, so they may be of any length.
+// The rule for a caption's size, from README.md and NOTES.md. The numbers stay as text, so they may
+// be of any length.
 fn model_fits(caption: Str, grid: Grid) -> Bool {
   (front, some(_)) = caption.cut(',') else return true
   [width, "x", height] = front.words().list() else return true

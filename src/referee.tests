@@ -3,6 +3,7 @@ import ./grid { Grid }
 import ./lake { Lake }
 import ./levels { Level }
 import ./model { cells_drawn, land_drawn, puzzle_drawn }
+import ./samples { SideUpTo8 }
 import ./solver { solve }
 
 // Whether the reason settles the cell that's drawn as `?`.
@@ -57,11 +58,9 @@ test "a lucky guess is refused, whatever reasons are given for it" {
   expect verify(puzzle_drawn("2. .."), steps) is none
 }
 
-type SmallSide = Int where 2 <= it <= 8
-
 test "the solver takes only forced steps, and misses none but an island's escape" (
-  width: SmallSide,
-  height: SmallSide,
+  width: SideUpTo8,
+  height: SideUpTo8,
   level: Level,
   seed: u32,
 ) {

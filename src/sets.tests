@@ -1,10 +1,6 @@
 import ./lake { Largest }
-import ./levels { Level }
+import ./samples { SideUpTo4, recipe_for }
 import ./text { puzzle_text }
-
-fn recipe_for(width: Int, height: Int, seed: u64, level: Level? = none) -> Recipe {
-  Recipe { grid: Grid { width, height }, largest: 9, seed, level }
-}
 
 fn set_of(first: Recipe, count: Int) -> PuzzleSet {
   var set = PuzzleSet.new(first)
@@ -14,7 +10,7 @@ fn set_of(first: Recipe, count: Int) -> PuzzleSet {
 
 fn PuzzleSet.seeds(self) -> List<u64> { @members.map(member => member.recipe.seed) }
 
-// The ticket's words, with puzzles compared as they're printed. It never gives up.
+// README.md's rule for a set, with puzzles compared as they're printed. It never gives up.
 fn model_seeds(first: Recipe, count: Int) -> List<u64> {
   var seeds = List<u64>(), grids = Set<Text>(), seed = first.seed
   while seeds.size < count {
@@ -30,19 +26,17 @@ fn model_seeds(first: Recipe, count: Int) -> List<u64> {
   seeds
 }
 
-type TinySide = Int where 2 <= it <= 4
-
 // Even the smallest grid has four puzzles.
 type Few = Int where 1 <= it <= 4
 
 test "a set has the seeds that the model takes, and the puzzle that each makes alone" (
-  width: TinySide,
-  height: TinySide,
+  width: SideUpTo4,
+  height: SideUpTo4,
   largest: Largest,
   seed: u64,
   count: Few,
 ) {
-  first = Recipe { grid: Grid { width, height }, largest, seed }
+  first = recipe_for(width, height, seed, largest: largest)
   set = set_of(first, count)
   expect set.seeds() == model_seeds(first, count)
   for member in set.members {
@@ -53,7 +47,7 @@ test "a set has the seeds that the model takes, and the puzzle that each makes a
 }
 
 test "seeds that find no puzzle are passed over, among others that repeat one" {
-  first = Recipe { ..recipe_for(3, 3, 0, :medium), largest: 3 }
+  first = recipe_for(3, 3, 0, :medium, largest: 3)
   expect set_of(first, 4).seeds() == model_seeds(first, 4)
   expect set_of(recipe_for(3, 4, 13, :hard), 1).seeds() == [15]
 }

@@ -6,6 +6,7 @@ import ./patience { GaveUp }
 import ./picture { Area, Color, Picture, picture_of }
 import ./referee { verify }
 import ./rules { Clue }
+import ./samples { SideUpTo6, recipe_for }
 import ./solver { solve }
 
 fn attribute(element: Str, name: Str) -> Str {
@@ -45,23 +46,21 @@ fn cells_shaded(svg: Str, classes: [Str]) -> Set<Cell> {
   Set.of(classes.flat_map(class => elements(svg, class).map(element => cell_under(element))))
 }
 
-type SmallSide = Int where 2 <= it <= 6
-
 test "the key, read back, has a finished map and three snapshots that lead up to it" (
-  width: SmallSide,
-  height: SmallSide,
+  width: SideUpTo6,
+  height: SideUpTo6,
   seed: u64,
 ) {
-  made = make(Recipe { grid: Grid { width, height }, largest: 9, seed })
-  svg = key_sheet(made, "").text()
+  verified = make(recipe_for(width, height, seed))
+  svg = key_sheet(verified, "").text()
   boards = svg.split_text("<g transform=\"translate").filter(part => part.contains("\"number\""))
-  expect boards.size == 4 and boards.all(board => clues_in(board) == made.puzzle.clues)
+  expect boards.size == 4 and boards.all(board => clues_in(board) == verified.puzzle.clues)
 
   (land, water) = (cells_shaded(boards[3], ["land"]), cells_shaded(boards[3], ["water"]))
-  expect obeys_rules(made.puzzle, land)
-  expect water == Set.of(made.puzzle.grid.cells()).difference(land)
+  expect obeys_rules(verified.puzzle, land)
+  expect water == Set.of(verified.puzzle.grid.cells()).difference(land)
 
-  var settled = Set.of(made.puzzle.clues.map(clue => clue.cell)), shown = 0
+  var settled = Set.of(verified.puzzle.clues.map(clue => clue.cell)), shown = 0
   for at, board in boards[..3] {
     expect land.has_all(cells_shaded(board, ["land", "old_land"]))
     expect water.has_all(cells_shaded(board, ["water", "old_water"]))
@@ -69,13 +68,13 @@ test "the key, read back, has a finished map and three snapshots that lead up to
 
     letters =
       elements(board, "reason").map(element => (cell_under(element), Text(content(element))))
-    latest = made.steps[shown..shown + letters.size]
+    latest = verified.steps[shown..shown + letters.size]
     expect letters == latest.map(step => (step.cell, Text(letter(step.reason))))
     expect cells_shaded(board, ["land", "water"]) == Set.of(latest.map(step => step.cell))
     settled.extend(latest.map(step => step.cell))
     shown += latest.size
-    expect 0 <= 4 * shown - (at + 1) * made.steps.size < 4
-    expect svg.contains(">After {shown} of {made.steps.size} steps<")
+    expect 0 <= 4 * shown - (at + 1) * verified.steps.size < 4
+    expect svg.contains(">After {shown} of {verified.steps.size} steps<")
   }
 }
 
@@ -106,35 +105,31 @@ fn expect_legible(picture: Picture) {
   expect frames.all(frame => frames.count(other => other.overlaps(frame)) == 1)
 }
 
-fn made_for(width: Int, height: Int, seed: u64) -> Verified {
-  make(Recipe { grid: Grid { width, height }, largest: 9, seed })
-}
-
-fn solved(drawing: Str) -> Verified {
+fn verified_drawn(drawing: Str) -> Verified {
   puzzle = puzzle_drawn(drawing)
   verify(puzzle, solve(puzzle, :hard).steps) else panic("{drawing} wasn't solved")
 }
 
-const hard_puzzle = "....2 4.... ..... ..2.."
+const early_hard_puzzle = "....2 4.... ..... ..2.."
 
 test "on both sheets, everything is on the page, stands out, and is clear of the rest" {
   (width, height) = each((2, 2), (2, 12), (18, 2), (7, 6))
-  made = made_for(width, height, 1)
-  longest = Recipe { grid: made.puzzle.grid, largest: Int.max_value(), seed: u64.max_value() }
+  verified = make(recipe_for(width, height, 1))
+  longest = recipe_for(width, height, u64.max_value(), largest: Int.max_value())
   for sheet in [
-    puzzle_sheet(made.puzzle, longest.caption(made.puzzle)),
-    key_sheet(made, longest.caption(made.puzzle)),
+    puzzle_sheet(verified.puzzle, longest.caption(verified.puzzle)),
+    key_sheet(verified, longest.caption(verified.puzzle)),
   ] {
     picture = picture_of(sheet.text())
     expect_legible(picture)
-    expect picture.words_in(picture.page).has(longest.caption(made.puzzle))
+    expect picture.words_in(picture.page).has(longest.caption(verified.puzzle))
   }
 }
 
 test "the longest caption that has a level fits on both sheets" {
-  made = solved(hard_puzzle)
+  verified = verified_drawn(early_hard_puzzle)
   caption = "2 x 1250, islands up to {Int.max_value()}, seed {u64.max_value()}, medium, 100 stalls"
-  for sheet in [puzzle_sheet(made.puzzle, caption), key_sheet(made, caption)] {
+  for sheet in [puzzle_sheet(verified.puzzle, caption), key_sheet(verified, caption)] {
     expect_legible(picture_of(sheet.text()))
   }
 }
@@ -179,17 +174,17 @@ fn expect_lines(picture: Picture, grid: Grid, frame: Area, land: Set<Cell> = Set
 fn length_of(line: Area) -> F64 { line.right - line.left + line.bottom - line.top }
 
 test "the lines mark out every cell on both sheets, and the finished map's islands" (
-  width: SmallSide,
-  height: SmallSide,
+  width: SideUpTo6,
+  height: SideUpTo6,
   seed: u64,
 ) {
-  made = made_for(width, height, seed)
-  handout = picture_of(puzzle_sheet(made.puzzle, "").text())
-  key = picture_of(key_sheet(made, "").text())
+  verified = make(recipe_for(width, height, seed))
+  handout = picture_of(puzzle_sheet(verified.puzzle, "").text())
+  key = picture_of(key_sheet(verified, "").text())
   expect handout.frames().size == 1 and key.frames().size == 4
-  expect_lines(handout, made.puzzle.grid, handout.frames()[0])
-  for frame in key.frames()[..3] { expect_lines(key, made.puzzle.grid, frame) }
-  expect_lines(key, made.puzzle.grid, key.frames()[3], Set.of(made.answer.islands.join([])))
+  expect_lines(handout, verified.puzzle.grid, handout.frames()[0])
+  for frame in key.frames()[..3] { expect_lines(key, verified.puzzle.grid, frame) }
+  expect_lines(key, verified.puzzle.grid, key.frames()[3], Set.of(verified.answer.islands.join([])))
 }
 
 // What a reader takes a color for: white is blank, blue is water and a warm color is land.
@@ -220,8 +215,8 @@ fn samples_in(key: Picture) -> List<Area> {
 }
 
 test "the legend gives each reason its letter, color and words, but the hard ones only if needed" {
-  (made, count) = each((made_for(4, 4, 1), 5), (solved(hard_puzzle), 7))
-  key = picture_of(key_sheet(made, "").text())
+  (verified, count) = each((make(recipe_for(4, 4, 1)), 5), (verified_drawn(early_hard_puzzle), 7))
+  key = picture_of(key_sheet(verified, "").text())
   expect_legible(key)
   samples = samples_in(key)
   expect samples.size == count
@@ -262,9 +257,9 @@ fn heading_of(picture: Picture, frame: Area) -> List<Text> {
   picture.words_in(Area { ..frame.grown(110.0), top: frame.top - 30.0, bottom: frame.top })
 }
 
-fn expect_panels(made: Verified) {
-  (grid, steps) = (made.puzzle.grid, made.steps)
-  key = picture_of(key_sheet(made, "").text())
+fn expect_panels(verified: Verified) {
+  (grid, steps) = (verified.puzzle.grid, verified.steps)
+  key = picture_of(key_sheet(verified, "").text())
   frames = key.frames().sorted_by(frame => (frame.top, frame.left))
   dark = samples_in(key).map(sample => key.color_under(sample))
 
@@ -272,7 +267,7 @@ fn expect_panels(made: Verified) {
   for at, frame in frames[..3] {
     var end = ((at + 1) * steps.size + 3) / 4
     while at == 2 and steps[end..].any(step => step.reason is :coast | :far_pool) { end += 1 }
-    var expected = numbers_on(made.puzzle, :land)
+    var expected = numbers_on(verified.puzzle, :land)
     for index, step in steps[..end] {
       (mark, ground, _) = legend_for(step.reason)
       is_new = index >= shown
@@ -284,9 +279,9 @@ fn expect_panels(made: Verified) {
     shown = end
   }
 
-  var finished = numbers_on(made.puzzle, :land)
+  var finished = numbers_on(verified.puzzle, :land)
   for cell in grid.cells() {
-    finished[cell].ground = if made.answer.water.has(cell) { :water } else { :land }
+    finished[cell].ground = if verified.answer.water.has(cell) { :water } else { :land }
     finished[cell].is_dark = true
   }
 
@@ -295,17 +290,17 @@ fn expect_panels(made: Verified) {
 }
 
 test "each of the key's panels shows what its heading says" (
-  width: SmallSide,
-  height: SmallSide,
+  width: SideUpTo6,
+  height: SideUpTo6,
   seed: u64,
 ) {
-  expect_panels(made_for(width, height, seed))
+  expect_panels(make(recipe_for(width, height, seed)))
 }
 
 test "a hard key whose hard steps all come early keeps to the quarters" {
-  made = solved(hard_puzzle)
-  expect not made.steps[3 * made.steps.size / 4..].any(step => step.reason.is_hard)
-  expect_panels(made)
+  verified = verified_drawn(early_hard_puzzle)
+  expect not verified.steps[3 * verified.steps.size / 4..].any(step => step.reason.is_hard)
+  expect_panels(verified)
 }
 
 // On a smaller grid the hard steps nearly all come early, and a larger one is slow to make.
@@ -317,20 +312,20 @@ test "a hard key shows every coast and far pool step, with its letter" (
   seed: u64,
 ) {
   grid = Grid { width, height }
-  made = make(Recipe { grid, largest: 9, seed, level: :hard }) catch GaveUp(_) { return }
-  key = picture_of(key_sheet(made, "").text())
-  hard_steps = made.steps.filter(step => step.reason is :coast | :far_pool)
+  verified = make(recipe_for(width, height, seed, :hard)) catch GaveUp(_) { return }
+  key = picture_of(key_sheet(verified, "").text())
+  hard_steps = verified.steps.filter(step => step.reason is :coast | :far_pool)
   expect not hard_steps.is_empty()
   for step in hard_steps {
     marks = key.frames().flat_map(frame => key.words_in(square_of(step.cell, grid, frame)))
     expect marks == [legend_for(step.reason).0]
   }
 
-  expect_panels(made)
+  expect_panels(verified)
 }
 
 test "newly settled cells are darker than the earlier ones, as the key says" {
-  key = picture_of(key_sheet(made_for(6, 6, 1), "").text())
+  key = picture_of(key_sheet(make(recipe_for(6, 6, 1)), "").text())
   expect key.words_in(key.page)
     .has("In each snapshot, the newly settled cells are darker, and their letters say why.")
 
@@ -343,11 +338,11 @@ test "newly settled cells are darker than the earlier ones, as the key says" {
 }
 
 test "the puzzle sheet shows the numbers and the rules, and gives nothing away" (
-  width: SmallSide,
-  height: SmallSide,
+  width: SideUpTo6,
+  height: SideUpTo6,
   seed: u64,
 ) {
-  puzzle = made_for(width, height, seed).puzzle
+  puzzle = make(recipe_for(width, height, seed)).puzzle
   handout = picture_of(puzzle_sheet(puzzle, "").text())
   frame = handout.frames()[0]
   expect looks_in(handout, puzzle.grid, frame, []) == numbers_on(puzzle, :blank)

@@ -4,9 +4,10 @@ import ./lake { Lake }
 import ./level_model { Position, model_grade }
 import ./maker { Recipe, make }
 import ./model { all_answers, cells_drawn, puzzle_drawn }
+import ./samples { SideUpTo4, SideUpTo6, recipe_for }
 
 // Draws the solver's marks, as the model's drawings are.
-fn solved(drawing: Str) -> Text {
+fn marks_when_stuck(drawing: Str) -> Text {
   var rows = drawing.words().map(row => copy row.bytes)
   for step in solve(puzzle_drawn(drawing), :medium).steps {
     rows[step.cell.row][step.cell.column] = if step.reason.makes_land { 'o' } else { '#' }
@@ -108,14 +109,12 @@ test "a cell is land if a block needs it, or needs an island to pass through it"
 
 test "a puzzle with two answers is left unfinished" {
   expect all_answers(puzzle_drawn("2. ..")).size == 2
-  expect solved("2. ..") == "2. .#"
+  expect marks_when_stuck("2. ..") == "2. .#"
 }
 
-type TinySide = Int where 2 <= it <= 4
-
 test "each step holds in every answer, and each cell is settled once or left" (
-  width: TinySide,
-  height: TinySide,
+  width: SideUpTo4,
+  height: SideUpTo4,
   level: Level,
   seed: u32,
 ) {
@@ -156,11 +155,9 @@ test "a puzzle's grade is the lowest level that finishes it" {
   }
 }
 
-type SmallSide = Int where 2 <= it <= 6
-
 test "each level gets stuck just where the model does" (
-  width: SmallSide,
-  height: SmallSide,
+  width: SideUpTo6,
+  height: SideUpTo6,
   level: Level,
   seed: u32,
 ) {
@@ -172,7 +169,7 @@ test "each level gets stuck just where the model does" (
 test "the level and the stalls are the model's" {
   var grades = Set<Grade>()
   for seed in 0..20 {
-    puzzle = make(Recipe { grid: Grid { width: 6, height: 6 }, largest: 9, seed: u64(seed) }).puzzle
+    puzzle = make(recipe_for(6, 6, u64(seed))).puzzle
     grade = solve(puzzle, :medium).grade
     expect model_grade(puzzle) == grade
     grades.add(grade)

@@ -1,6 +1,7 @@
 import ./grid { Grid }
 import ./model { puzzle_drawn }
 import ./rules { Clue }
+import ./samples { SideUpTo12 }
 
 expect puzzle_text(puzzle_drawn("2.. ..1")) == "2 . .\n. . 1\n"
 
@@ -10,11 +11,9 @@ test "a two-digit number widens every column" {
   expect puzzle_text(puzzle) == " 2  .  .\n .  . 12\n"
 }
 
-type SmallSide = Int where 2 <= it <= 12
-
 test "the text, read back, has the puzzle's rows and columns, and each number in its cell" (
-  width: SmallSide,
-  height: SmallSide,
+  width: SideUpTo12,
+  height: SideUpTo12,
   sizes: List<u16>,
 ) {
   grid = Grid { width, height }
