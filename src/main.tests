@@ -11,6 +11,13 @@ import ./text { puzzle_text }
 
 fn with_tool(scene: fn()) { scenarios.run(main, autostart: false, scene) }
 
+// Expects the run to end with this exit code and print nothing, and returns its standard error.
+fn error_from(arguments: Str, exit_code: Int) -> Text {
+  result = run_command(arguments)
+  expect result.exit_code == exit_code and result.stdout == ""
+  result.stderr
+}
+
 test "it prints the puzzle that the options ask for" with scenarios {
   made = make(recipe_for(6, 4, 7, largest: 5))
   with_tool(() => {
@@ -33,9 +40,8 @@ test "an option that's out of range is refused by name" with scenarios {
       "--width 1", "--height 0", "--width 1251", "--width 65536", "--largest 1", "--seed -1",
       "--seed x", "--level tricky", "--count 0", "--count 51",
     ] {
-      result = run_command(arguments)
-      expect result.exit_code == 2 and result.stdout == ""
-      expect result.stderr.contains(arguments.cut(' ').0)
+      error = error_from(arguments, exit_code: 2)
+      expect error.contains(arguments.cut(' ').0)
     }
   })
 }
@@ -43,8 +49,8 @@ test "an option that's out of range is refused by name" with scenarios {
 test "a grid of more than 2,500 cells is refused, before any folder is made" with scenarios {
   (width, height) = each((41, 61), (834, 3), (1250, 1250), (65_535, 65_535))
   with_tool(() => {
-    result = run_command("--width {width} --height {height} --out club")
-    expect result.exit_code == 2 and result.stdout == "" and result.stderr.contains("--width")
+    error = error_from("--width {width} --height {height} --out club", exit_code: 2)
+    expect error.contains("--width")
     write_file("club", "The name is still free.")
     expect read_file("club") == "The name is still free."
   })
@@ -53,8 +59,8 @@ test "a grid of more than 2,500 cells is refused, before any folder is made" wit
 test "a grid whose sides are in range but that has too many cells is told the limit"
     with scenarios {
   with_tool(() => {
-    result = run_command("--width 41 --height 61 --seed 1")
-    expect result.exit_code == 2 and result.stdout == "" and result.stderr.contains("2,500")
+    error = error_from("--width 41 --height 61 --seed 1", exit_code: 2)
+    expect error.contains("2,500")
   })
 }
 
@@ -63,8 +69,8 @@ test "a grid of just 2,500 cells is accepted" with scenarios {
   (width, height) = each((50, 50), (2, 1250), (1250, 2))
   with_tool(() => {
     write_file("taken", "a file")
-    result = run_command("--width {width} --height {height} --out taken")
-    expect result.exit_code == 1 and result.stderr.contains("taken")
+    error = error_from("--width {width} --height {height} --out taken", exit_code: 1)
+    expect error.contains("taken")
   })
 }
 
@@ -87,8 +93,8 @@ test "--out makes the folder and saves the sheets there" with scenarios {
 test "a folder that can't be made is reported, and nothing is printed" with scenarios {
   with_tool(() => {
     write_file("taken", "a file")
-    result = run_command("--out taken")
-    expect result.exit_code == 1 and result.stdout == "" and result.stderr.contains("taken")
+    error = error_from("--out taken", exit_code: 1)
+    expect error.contains("taken")
     expect read_file("taken") == "a file"
   })
 }
@@ -97,9 +103,8 @@ test "a sheet that can't be saved is reported, and nothing is printed" with scen
   name = each("4x4-9-1-puzzle.svg", "4x4-9-1-key.svg")
   with_tool(() => {
     write_file("club/{name}/inside", "A folder has the sheet's name.")
-    result = run_command("--width 4 --height 4 --seed 1 --out club")
-    expect result.exit_code == 1 and result.stdout == ""
-    expect result.stderr.contains("islands: ") and not result.stderr.contains("saved club/{name}")
+    error = error_from("--width 4 --height 4 --seed 1 --out club", exit_code: 1)
+    expect error.contains("islands: ") and not error.contains("saved club/{name}")
   })
 }
 
@@ -110,9 +115,9 @@ test "a disk that fills up is reported, and a sheet that's already there is kept
   with_tool(() => {
     write_file("club/4x4-9-1-key.svg", "An old key.")
     main_host().edit_disk(disk => disk.free_bytes = room)
-    result = run_command("--width 4 --height 4 --seed 1 --out club")
-    expect result.exit_code == 1 and result.stdout == "" and result.stderr.contains("islands: ")
-    expect not result.stderr.contains("saved club/4x4-9-1-key.svg")
+    error = error_from("--width 4 --height 4 --seed 1 --out club", exit_code: 1)
+    expect error.contains("islands: ")
+    expect not error.contains("saved club/4x4-9-1-key.svg")
     expect read_file("club/4x4-9-1-key.svg") == "An old key."
   })
 }
@@ -122,8 +127,8 @@ test "a folder that can't be written in is reported before the search" with scen
   with_tool(() => {
     io.make_folders("club")
     file_details.chmod("club", 0o555)
-    result = run_command("--width 50 --height 50 --out club")
-    expect result.exit_code == 1 and result.stdout == "" and result.stderr.contains("denied")
+    error = error_from("--width 50 --height 50 --out club", exit_code: 1)
+    expect error.contains("denied")
   })
 }
 
@@ -150,8 +155,8 @@ test "whatever is in the way of any file is reported before the search" with sce
     for name in names {
       io.make_folders("club")
       obstacle.put_at("club/{name}")
-      result = run_command("--width 50 --height 50 --seed 1 --out club")
-      expect result.exit_code == 1 and result.stdout == "" and result.stderr.contains(name)
+      error = error_from("--width 50 --height 50 --seed 1 --out club", exit_code: 1)
+      expect error.contains(name)
       expect io.list_names("club") == [name]
       io.remove_tree("club")
     }
@@ -196,8 +201,8 @@ test "the README's example of a level" with scenarios {
   })
 }
 
-// So should one that only alters the puzzles of long seeds, or of other values of --largest.
-test "other recipes give the puzzles that they used to" with scenarios {
+// A change could alter these puzzles, and still leave the README's examples as they are.
+test "long seeds and other values of --largest give the puzzles that they used to" with scenarios {
   with_tool(() => {
     wide = run_command("--width 12 --height 3 --largest 20 --seed 18446744073709551615")
     expect wide.stdout.lines()[2..]
@@ -333,8 +338,8 @@ test "a file that's malformed or can't be read is refused" with scenarios {
 
     write_file("folder/inside", "")
     for name in ["missing.txt", "folder", "folder/inside"] {
-      result = run_command("--grade {name}")
-      expect result.exit_code == 2 and result.stdout == "" and result.stderr.contains(name)
+      error = error_from("--grade {name}", exit_code: 2)
+      expect error.contains(name)
     }
   })
 }
@@ -342,9 +347,9 @@ test "a file that's malformed or can't be read is refused" with scenarios {
 // Returns why the file is refused, and expects that nothing is printed and no folder is made.
 fn fault_in(contents: Str) -> Text {
   write_file("ours.txt", contents)
-  result = run_command("--grade ours.txt --out sheets")
-  expect result.exit_code == 2 and result.stdout == "" and not io.exists("sheets")
-  result.stderr.trim_prefix("islands: ours.txt: ").trim_end()
+  error = error_from("--grade ours.txt --out sheets", exit_code: 2)
+  expect not io.exists("sheets")
+  error.trim_prefix("islands: ours.txt: ").trim_end()
 }
 
 test "a blank line under the first row is refused, but one under a title isn't" with scenarios {
@@ -403,8 +408,8 @@ test "--grade refuses any option but --out, even with its usual value" with scen
   option = each("--width 10", "--height 10", "--largest 9", "--seed 1", "--level easy", "--count 1")
   with_tool(() => {
     expect graded("4 .\n. .\n").exit_code == 0
-    result = run_command("--grade ours.txt {option}")
-    expect result.exit_code == 2 and result.stdout == "" and result.stderr.contains("--grade")
+    error = error_from("--grade ours.txt {option}", exit_code: 2)
+    expect error.contains("--grade")
   })
 }
 
@@ -412,8 +417,8 @@ test "a graded key that can't be saved is reported, and leaves no handout" with 
   with_tool(() => {
     write_file("ours.txt", "4 .\n. .\n")
     write_file("club/ours-key.svg/inside", "A folder has the sheet's name.")
-    result = run_command("--grade ours.txt --out club")
-    expect result.exit_code == 1 and result.stdout == "" and result.stderr.contains("ours-key.svg")
+    error = error_from("--grade ours.txt --out club", exit_code: 1)
+    expect error.contains("ours-key.svg")
     expect io.list_names("club") == ["ours-key.svg"]
   })
 }
@@ -470,9 +475,9 @@ test "a level that isn't found is given up" with scenarios {
 test "a medium puzzle with --largest 2 is refused at once, and no folder is made" with scenarios {
   options = each("--width 4 --height 4", "", "--width 20 --height 20 --count 1")
   with_tool(() => {
-    result = run_command("--largest 2 --level medium --seed 1 --out sheets {options}")
-    expect result.exit_code == 2 and result.stdout == "" and not io.exists("sheets")
-    expect result.stderr.contains("a medium puzzle needs a --largest of at least 3")
+    error = error_from("--largest 2 --level medium --seed 1 --out sheets {options}", exit_code: 2)
+    expect not io.exists("sheets")
+    expect error.contains("a medium puzzle needs a --largest of at least 3")
   })
 }
 
@@ -590,7 +595,7 @@ test "a seed whose puzzle is already in the set is passed over in silence" with 
   })
 }
 
-test "so is a first seed that finds no puzzle, even with --count 1" with scenarios {
+test "a first seed that finds no puzzle is passed over, even with --count 1" with scenarios {
   expected = """
     3 x 4, islands up to 9, seed 15, hard, 1 stall
 
@@ -676,10 +681,10 @@ test "a set that can't be filled is given up, and none of it is printed or saved
   })
 }
 
-test "--grade still reads one puzzle, and not a set" with scenarios {
+test "--grade reads one puzzle, and not a set" with scenarios {
   with_tool(() => {
-    result = graded(run_command("--width 4 --height 4 --seed 1 --count 2").stdout)
-    expect result.exit_code == 2 and result.stdout == ""
+    expect fault_in(run_command("--width 4 --height 4 --seed 1 --count 2").stdout)
+      == "line 7: there's a blank line before the end of the grid"
   })
 }
 
@@ -691,9 +696,8 @@ test "a folder that can't hold a set is reported before the search" with scenari
     io.make_folders("locked")
     file_details.chmod("locked", 0o555)
     for folder in ["taken", "locked"] {
-      result = run_command("--width 50 --height 50 {options} --out {folder}")
-      expect result.exit_code == 1 and result.stdout == ""
-      expect result.stderr.starts_with("islands: \"{folder}\": ")
+      error = error_from("--width 50 --height 50 {options} --out {folder}", exit_code: 1)
+      expect error.starts_with("islands: \"{folder}\": ")
     }
   })
 }
@@ -719,8 +723,8 @@ test "whatever is in the way of a set's sheet is reported once its puzzle is fou
   with_tool(() => {
     io.make_folders("club")
     obstacle.put_at("club/{name}")
-    result = run_command("--width 2 --height 2 --seed 1 --count 5 --out club")
-    expect result.exit_code == 1 and result.stdout == "" and result.stderr.contains(name)
+    error = error_from("--width 2 --height 2 --seed 1 --count 5 --out club", exit_code: 1)
+    expect error.contains(name)
     expect io.list_names("club") == [name]
   })
 }
@@ -731,8 +735,8 @@ test "a disk that fills up partway through a set is reported, and nothing is pri
     expect run_command("--width 4 --height 4 --seed 1 --out one").exit_code == 0
     room = io.list_names("one").sum(name => io.read("one/{name}").size) + 1000
     main_host().edit_disk(disk => disk.free_bytes = room)
-    result = run_command("--width 4 --height 4 --seed 1 --count 3 --out club")
-    expect result.exit_code == 1 and result.stdout == "" and result.stderr.contains("islands: ")
+    error = error_from("--width 4 --height 4 --seed 1 --count 3 --out club", exit_code: 1)
+    expect error.contains("islands: ")
     expect io.list_names("club") == io.list_names("one")
   })
 }
