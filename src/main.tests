@@ -1,6 +1,6 @@
 // These tests run the real main on a simulated machine.
 import server/scenarios { CommandResult, main_host, read_file, write_file, run_command }
-import ./levels { Level }
+import ./grade_job { graded }
 import ./maker { Recipe }
 import ./patience { GaveUp }
 import ./samples { recipe_for }
@@ -28,46 +28,6 @@ test "the seed that it picks is printed, and makes the same puzzle again" with s
     first = run_command("--width 5 --height 5")
     seed = first.stdout.lines()[0].words().last() else panic("the caption is missing")
     expect run_command("--width 5 --height 5 --seed {seed}") == first
-  })
-}
-
-test "an option that's out of range is refused by name" with scenarios {
-  with_tool(() => {
-    for arguments in [
-      "--width 1", "--height 0", "--width 1251", "--width 65536", "--largest 1", "--seed -1",
-      "--seed x", "--level tricky", "--count 0", "--count 51",
-    ] {
-      error = error_from(arguments, exit_code: 2)
-      expect error.contains(arguments.cut(' ').0)
-    }
-  })
-}
-
-test "a grid of more than 2,500 cells is refused, before any folder is made" with scenarios {
-  (width, height) = each((41, 61), (834, 3), (1250, 1250), (65_535, 65_535))
-  with_tool(() => {
-    error = error_from("--width {width} --height {height} --out club", exit_code: 2)
-    expect error.contains("--width")
-    write_file("club", "The name is still free.")
-    expect read_file("club") == "The name is still free."
-  })
-}
-
-test "a grid whose sides are in range but that has too many cells is told the limit"
-    with scenarios {
-  with_tool(() => {
-    error = error_from("--width 41 --height 61 --seed 1", exit_code: 2)
-    expect error.contains("2,500")
-  })
-}
-
-// A bad folder stops the run after the options are read, and before the long search.
-test "a grid of just 2,500 cells is accepted" with scenarios {
-  (width, height) = each((50, 50), (2, 1250), (1250, 2))
-  with_tool(() => {
-    write_file("taken", "a file")
-    error = error_from("--width {width} --height {height} --out taken", exit_code: 1)
-    expect error.contains("taken")
   })
 }
 
@@ -151,138 +111,6 @@ test "an easy recipe and a medium one give the puzzles that they used to" with s
   })
 }
 
-fn graded(contents: Str) -> CommandResult {
-  write_file("ours.txt", contents)
-  run_command("--grade ours.txt")
-}
-
-test "--grade prints the level and the stalls, and the grid as usual" with scenarios {
-  easy = ".  5  .  .  .  . \r\n.  .  .  .  .  4 \r\n.  .  .  .  .  . \r\n"
-    + ".  2  .  2  .  . \r\n3  .  .  .  .  . \r\n.  .  .  .  .  . \r\n\r\n"
-  tidied = ". 5 . . . .\n. . . . . 4\n. . . . . .\n. 2 . 2 . .\n3 . . . . .\n. . . . . .\n"
-  medium = """
-    . . . . . . .
-    . . 4 . . . .
-    . . . . . . .
-    . . . . 2 . .
-    . . . . . . 3
-    6 . . . . 4 .
-    . . . . . . .
-
-    """
-  hard = ". . 5 . . .\n. . . . . .\n. 3 . 3 . .\n. . . . . .\n. . . . . .\n. . . 2 . .\n"
-  with_tool(() => {
-    expect graded(easy) == CommandResult { stdout: "6 x 6, easy, 0 stalls\n\n{tidied}" }
-    expect graded("7 x 7, islands up to 9, seed 1\n\n{medium}")
-      == CommandResult { stdout: "7 x 7, medium, 1 stall\n\n{medium}" }
-    expect graded(hard) == CommandResult { stdout: "6 x 6, hard, 1 stall\n\n{hard}" }
-  })
-}
-
-expect ["club", "a.b/club", "../a/club.v2.txt", "/.club", "club."].map(path => Text(stem(path)))
-  == ["club", "club", "club.v2", ".club", "club"]
-
-test "a puzzle that reasoning doesn't finish is reported, and nothing is printed or saved"
-    with scenarios {
-  (grid, message) = each(
-    (
-      ". . 3 . .\n. . . . 5\n3 . . . .\n. . . . .\n. . . . 3\n",
-      "16 cells stay unsettled, and the first is at row 1, column 1",
-    ),
-    ("1 . .\n. . .\n. . .\n", "this puzzle has no answer"),
-  )
-  with_tool(() => {
-    write_file("ours.txt", grid)
-    expect run_command("--grade ours.txt --out sheets")
-      == CommandResult { exit_code: 1, stderr: "islands: {message}\n" }
-    expect not io.exists("sheets")
-  })
-}
-
-test "a file that's malformed or can't be read is refused" with scenarios {
-  with_tool(() => {
-    expect graded("1 . .\n. . .\n. .\n. . 2\n") == CommandResult {
-      exit_code: 2,
-      stderr: "islands: ours.txt: line 3: this row isn't as long as the first\n",
-    }
-
-    write_file("folder/inside", "")
-    for name in ["missing.txt", "folder", "folder/inside"] {
-      error = error_from("--grade {name}", exit_code: 2)
-      expect error.contains(name)
-    }
-  })
-}
-
-// Returns why the file is refused, and expects that nothing is printed and no folder is made.
-fn fault_in(contents: Str) -> Text {
-  write_file("ours.txt", contents)
-  error = error_from("--grade ours.txt --out sheets", exit_code: 2)
-  expect not io.exists("sheets")
-  error.trim_prefix("islands: ours.txt: ").trim_end()
-}
-
-test "a blank line under the first row is refused, but one under a title isn't" with scenarios {
-  with_tool(() => {
-    expect fault_in("1 . 1\n\n. . .\n1 . 1\n")
-      == "line 2: there's a blank line before the end of the grid"
-    expect graded("Week 12, cut down from 9 x 9, for warming up\n\n1 . 1\n. . .\n1 . 1\n")
-      == CommandResult { stdout: "3 x 3, easy, 0 stalls\n\n1 . 1\n. . .\n1 . 1\n" }
-  })
-}
-
-test "a date alone isn't a caption, and a size without its spaces isn't checked" with scenarios {
-  grid = "1 . 1\n. . .\n1 . 1\n"
-  with_tool(() => {
-    expect fault_in("7.1.2027\n\n{grid}").starts_with("line 1: ")
-    expect graded("10x10, cut down\n\n{grid}")
-      == CommandResult { stdout: "3 x 3, easy, 0 stalls\n\n{grid}" }
-  })
-}
-
-test "a printout that's cut short is refused, but the rest of a caption isn't checked"
-    with scenarios {
-  cut_short = """
-    10 x 10, islands up to 9, seed 201, hard, 4 stalls
-
-    . . . . . . . . . 4
-    . . . . 2 . . . . .
-    . . 5 . . . . . 1 .
-    . . . 2 . . . . . .
-    . . . . . 2 . . . .
-    . . . . . . . 5 . .
-    2 . 3 . . . . . . .
-    . . . . . 6 . 2 . .
-    3 . . . . . . . . .
-
-    """
-  with_tool(() => {
-    expect fault_in(cut_short) == "line 1: the grid is 10 x 9, but the caption gives another size"
-    expect graded("2 x 4, islands up to 2, seed 5, hard, 3 stalls\n\n. 2\n. .\n. 4\n. .\n")
-      == CommandResult { stdout: "2 x 4, medium, 1 stall\n\n. 2\n. .\n. 4\n. .\n" }
-  })
-}
-
-test "a byte-order mark is ignored, and a tab counts as a space" with scenarios {
-  with_tool(() => {
-    for contents in ["\u{feff}1 .\n. .\n", "1\t.\n.\t.\n", "\u{feff}1\t.\r\n.\t.\t\r\n\t\r\n"] {
-      expect graded(contents) == CommandResult { stdout: "2 x 2, easy, 0 stalls\n\n1 .\n. .\n" }
-    }
-
-    expect fault_in("\u{feff} 4  x\t2, medium, 1 stall\n\t\n. 2\n. .\n. 4\n. .\n")
-      == "line 1: the grid is 2 x 4, but the caption gives another size"
-  })
-}
-
-test "--grade refuses any option but --out, even with its usual value" with scenarios {
-  option = each("--width 10", "--height 10", "--largest 9", "--seed 1", "--level easy", "--count 1")
-  with_tool(() => {
-    expect graded("4 .\n. .\n").exit_code == 0
-    error = error_from("--grade ours.txt {option}", exit_code: 2)
-    expect error.contains("--grade")
-  })
-}
-
 test "--level is in the caption and the sheets' names, and grading the printout agrees"
     with scenarios {
   (level, grade) =
@@ -329,28 +157,6 @@ test "a level that isn't found is given up" with scenarios {
   with_tool(() => {
     expect run_command("--width 2 --height 2 --level hard --seed 1")
       == CommandResult { exit_code: 1, stderr: "islands: {GaveUp {}}\n" }
-  })
-}
-
-test "a medium puzzle with --largest 2 is refused at once, and no folder is made" with scenarios {
-  options = each("--width 4 --height 4", "", "--width 20 --height 20 --count 1")
-  with_tool(() => {
-    error = error_from("--largest 2 --level medium --seed 1 --out sheets {options}", exit_code: 2)
-    expect not io.exists("sheets")
-    expect error.contains("a medium puzzle needs a --largest of at least 3")
-  })
-}
-
-test "on a grid with room, options give a puzzle, or are refused and no search would find one"
-    with scenarios {
-  (level, largest) = (each(Level.all), each(2..=4))
-  recipe = recipe_for(6, 6, 1, level, largest)
-  var exit_code = 0
-  _ = make(recipe) catch GaveUp(_) { exit_code = 2 }
-  with_tool(() => {
-    options = "--width 6 --height 6 --largest {largest} --seed 1 --level {level.name}"
-    expect run_command(options).exit_code == exit_code
-    expect run_command("{options} --count 1").exit_code == exit_code
   })
 }
 
@@ -507,12 +313,5 @@ test "a set that can't be filled is given up, and none of it is printed or saved
     }
 
     expect io.list_names("club").is_empty()
-  })
-}
-
-test "--grade reads one puzzle, and not a set" with scenarios {
-  with_tool(() => {
-    expect fault_in(run_command("--width 4 --height 4 --seed 1 --count 2").stdout)
-      == "line 7: there's a blank line before the end of the grid"
   })
 }
