@@ -1,5 +1,5 @@
-// Reads an SVG sheet as a printer would: as things that are painted on a page, in order. It ignores
-// class names, which nobody sees, and panics at any markup whose look it doesn't know.
+// Reads an SVG sheet as a printer would: as things that are painted on a page, in order. It panics
+// at any markup whose look it doesn't know.
 
 pub data Area { left: F64, top: F64, right: F64, bottom: F64 }
 
@@ -29,8 +29,9 @@ pub fn Color.brightness(self) -> Int { (30 * @red + 59 * @green + 11 * @blue) / 
 // A line's area has no width or no height. A frame is a rectangle's outline.
 pub type Shape = patch | frame | line | label(Text)
 
-// `weight` is the width of a stroke times its opacity.
-pub data Paint { shape: Shape, area: Area, color: Color, weight: F64 = 0.0 }
+// `weight` is the width of a stroke times its opacity. `class` is the markup's name for the paint,
+// which nobody sees.
+pub data Paint { shape: Shape, area: Area, color: Color, weight: F64 = 0.0, class: Text }
 
 pub data Picture { page: Area, paints: List<Paint> }
 
@@ -103,13 +104,13 @@ fn Style.area(self, x: F64, y: F64, width: F64, height: F64) -> Area {
 
 fn Style.stroked(self, shape: Shape, area: Area) -> Paint {
   weight = @scale * @number("stroke-width", 1.0) * @number("stroke-opacity", 1.0)
-  Paint { shape, area, color: @color("stroke"), weight }
+  Paint { shape, area, color: @color("stroke"), weight, class: @text("class") }
 }
 
 fn Style.rectangle(self) -> Paint {
   area = @area(@number("x"), @number("y"), @number("width"), @number("height"))
   if @text("fill") == "none" { return @stroked(:frame, area) }
-  Paint { shape: :patch, area, color: @color("fill") }
+  Paint { shape: :patch, area, color: @color("fill"), class: @text("class") }
 }
 
 // Each part of a path is a move and then one straight line, as in M0 36h72.
@@ -138,6 +139,7 @@ fn Style.label(self, escaped: Str) -> Paint {
     shape: :label(words),
     area: @area(left, @number("y") - 0.8 * size, width, size),
     color: @color("fill"),
+    class: @text("class"),
   }
 }
 

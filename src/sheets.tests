@@ -1,84 +1,11 @@
-import ./board { letter }
 import ./grid { Grid }
 import ./maker { Recipe, make }
 import ./model { obeys_rules, puzzle_drawn }
 import ./patience { GaveUp }
 import ./picture { Area, Color, Picture, picture_of }
 import ./referee { verify }
-import ./rules { Clue }
 import ./samples { SideUpTo6, recipe_for }
 import ./solver { solve }
-
-fn attribute(element: Str, name: Str) -> Str {
-  (_, some(rest)) = element.cut_text(" {name}=\"") else panic("no {name} in {element}")
-  rest.cut('"').0
-}
-
-// Returns the cell that an element's x and y fall in.
-fn cell_under(element: Str) -> Cell {
-  x = attribute(element, "x").to_int() else panic("x isn't a number")
-  y = attribute(element, "y").to_int() else panic("y isn't a number")
-  Cell { row: y / cell_size, column: x / cell_size }
-}
-
-fn elements(svg: Str, class: Str) -> List<Str> {
-  svg.lines().filter(line => line.contains(" class=\"{class}\""))
-}
-
-fn content(element: Str) -> Str { (element.cut('>').1 else "").cut('<').0 }
-
-fn clues_in(svg: Str) -> List<Clue> {
-  elements(svg, "number").map(element => Clue {
-    cell: cell_under(element),
-    size: content(element).to_int() else panic("a clue isn't a number"),
-  })
-}
-
-test "the puzzle sheet has the caption, and each number in its cell" {
-  puzzle = puzzle_drawn("2..1 .... 1..2")
-  svg = puzzle_sheet(puzzle, "seed 5").text()
-  expect clues_in(svg) == puzzle.clues
-  expect svg.starts_with("<svg ") and svg.ends_with("</svg>\n") and svg.contains(">seed 5<")
-  expect svg.count(" class=") == puzzle.clues.size  // Nothing is shaded.
-}
-
-fn cells_shaded(svg: Str, classes: [Str]) -> Set<Cell> {
-  Set.of(classes.flat_map(class => elements(svg, class).map(element => cell_under(element))))
-}
-
-test "the key, read back, has a finished map and three snapshots that lead up to it" (
-  width: SideUpTo6,
-  height: SideUpTo6,
-  seed: u64,
-) {
-  verified = make(recipe_for(width, height, seed))
-  svg = key_sheet(verified, "").text()
-  boards = svg.split_text("<g transform=\"translate").filter(part => part.contains("\"number\""))
-  expect boards.size == 4 and boards.all(board => clues_in(board) == verified.puzzle.clues)
-
-  (land, water) = (cells_shaded(boards[3], ["land"]), cells_shaded(boards[3], ["water"]))
-  expect obeys_rules(verified.puzzle, land)
-  expect water == Set.of(verified.puzzle.grid.cells()).difference(land)
-
-  var settled = Set.of(verified.puzzle.clues.map(clue => clue.cell)), shown = 0
-  for at, board in boards[..3] {
-    expect land.has_all(cells_shaded(board, ["land", "old_land"]))
-    expect water.has_all(cells_shaded(board, ["water", "old_water"]))
-    expect cells_shaded(board, ["old_land", "old_water"]) == settled
-
-    letters =
-      elements(board, "reason").map(element => (cell_under(element), Text(content(element))))
-    latest = verified.steps[shown..shown + letters.size]
-    expect letters == latest.map(step => (step.cell, Text(letter(step.reason))))
-    expect cells_shaded(board, ["land", "water"]) == Set.of(latest.map(step => step.cell))
-    settled.extend(latest.map(step => step.cell))
-    shown += latest.size
-    expect 0 <= 4 * shown - (at + 1) * verified.steps.size < 4
-    expect svg.contains(">After {shown} of {verified.steps.size} steps<")
-  }
-}
-
-// The rest of these tests go by what's painted on the page, and not by the markup's classes.
 
 fn expect_legible(picture: Picture) {
   for at, paint in picture.paints {
@@ -287,6 +214,8 @@ fn expect_panels(verified: Verified) {
 
   expect heading_of(key, frames[3]) == ["The finished map"]
   expect looks_in(key, grid, frames[3], dark) == finished
+  land = grid.cells().filter(cell => finished[cell].ground is :land)
+  expect obeys_rules(verified.puzzle, Set.of(land))
 }
 
 test "each of the key's panels shows what its heading says" (
@@ -353,4 +282,60 @@ test "the puzzle sheet shows the numbers and the rules, and gives nothing away" 
     "Different islands never share an edge.",
     "The water is all connected, and has no two-by-two block.",
   ]
+}
+
+// Returns the cell of each paint in the frame that has this class, in the order they're painted.
+fn cells_classed(picture: Picture, grid: Grid, frame: Area, class: Str) -> List<Cell> {
+  picture.paints.filter(paint => paint.class == class and frame.holds(paint.area)).map(paint => {
+    grid.cells().first_where(cell => square_of(cell, grid, frame).holds(paint.area))
+      else panic("it isn't in one cell")
+  })
+}
+
+test "the puzzle sheet is one svg element with the caption, and only its numbers have a class" {
+  puzzle = puzzle_drawn("2..1 .... 1..2")
+  svg = puzzle_sheet(puzzle, "seed 5").text()
+  expect svg.starts_with("<svg ") and svg.ends_with("</svg>\n")
+  expect svg.count(" class=") == puzzle.clues.size
+
+  handout = picture_of(svg)
+  frame = handout.frames()[0]
+  expect handout.words_in(handout.page).has("seed 5")
+  expect looks_in(handout, puzzle.grid, frame, []) == numbers_on(puzzle, :blank)
+  expect cells_classed(handout, puzzle.grid, frame, "number") == puzzle.clues.map(clue => clue.cell)
+}
+
+// A program that reads the key, such as test/read_back.py, goes by these classes.
+test "the key's markup is in order, and its classes say what's painted" (
+  width: SideUpTo6,
+  height: SideUpTo6,
+  seed: u64,
+) {
+  verified = make(recipe_for(width, height, seed))
+  grid = verified.puzzle.grid
+  key = picture_of(key_sheet(verified, "").text())
+  (frames, samples) = (key.frames(), samples_in(key))
+  expect frames == frames.sorted_by(frame => (frame.top, frame.left))
+  expect key.paints.all(paint => {
+    paint.class == "" or (frames + samples).any(area => area.holds(paint.area))
+  })
+
+  lettered_cells = frames.flat_map(frame => cells_classed(key, grid, frame, "reason"))
+  expect lettered_cells
+    == verified.steps[..(3 * verified.steps.size + 3) / 4].map(step => step.cell)
+
+  for frame in frames {
+    expect cells_classed(key, grid, frame, "number") == verified.puzzle.clues.map(clue => clue.cell)
+    looks = looks_in(key, grid, frame, samples.map(sample => key.color_under(sample)))
+    for (class, ground, is_dark) in [
+      ("land", Ground.land, true),
+      ("water", Ground.water, true),
+      ("old_land", Ground.land, false),
+      ("old_water", Ground.water, false),
+    ] {
+      seen =
+        grid.cells().filter(cell => looks[cell].ground == ground and looks[cell].is_dark == is_dark)
+      expect Set.of(cells_classed(key, grid, frame, class)) == Set.of(seen)
+    }
+  }
 }
