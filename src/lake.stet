@@ -1,6 +1,6 @@
 // Grows islands in a lake, and keeps a number on each.
 import random { Rng }
-import ./chart { Chart, Mark }
+import ./chart { Chart }
 import ./grid { Cell, Grid }
 import ./patience { GaveUp, Patience, most_tries, usual_patience }
 import ./rules { Clue, Puzzle }

@@ -1,6 +1,6 @@
 // Runs the real main on a simulated machine. The tests here pin some puzzles, and check that the
 // two jobs agree. Those of the options, of each job and of saving are beside their modules.
-import server/scenarios { CommandResult, main_host, read_file, write_file, run_command }
+import server/scenarios { CommandResult, run_command, write_file }
 import ./grade_job { graded }
 
 pub fn with_tool(scene: fn()) { scenarios.run(main, autostart: false, scene) }

@@ -4,15 +4,12 @@ part proofs/referee
 
 import ./grid { Cell }
 import ./reasons {
-  Known, would_pool_far_off, is_cut_off_by, borders, is_on_coast, is_nearly_finished, is_way,
-  could_be_lake, could_grow_to, has_other_number, is_beyond_reach, is_known_after, is_piece_with,
-  is_too_much, reason_holds, takes_in_land, would_cut_water, would_overgrow, would_pool,
-  would_strand, would_stunt,
+  Known, borders, could_be_lake, could_grow_to, has_other_number, is_beyond_reach, is_cut_off_by,
+  is_known_after, is_on_coast, is_piece_with, is_too_much, is_way, reason_holds, takes_in_land,
+  would_cut_water, would_overgrow, would_pool, would_pool_far_off, would_strand, would_stunt,
 }
-import ./rules {
-  Answer, Puzzle, answer_from, flood, has_pool, is_connected, is_land, share_edge, solves,
-}
-import ./steps { Reason, Step }
+import ./rules { Answer, Puzzle, answer_from, flood, is_connected, is_land, share_edge, solves }
+import ./steps { Step }
 
 // A puzzle, its answer, and the steps that lead from one to the other. Only `verify` makes one.
 pub type Verified {

@@ -1,5 +1,4 @@
 // Gathers different puzzles of one kind, from one seed after another.
-import ./grid { Grid }
 import ./maker { Recipe, make }
 import ./patience { GaveUp, most_barren_seeds, most_repeats }
 import ./referee { Verified }

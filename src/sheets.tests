@@ -1,5 +1,5 @@
 import ./grid { Grid }
-import ./maker { Recipe, make }
+import ./maker { make }
 import ./model { obeys_rules, puzzle_drawn }
 import ./patience { GaveUp }
 import ./picture { Area, Color, Picture, picture_of }

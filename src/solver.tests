@@ -2,7 +2,7 @@ import random
 import ./grid { Grid }
 import ./lake { Lake }
 import ./level_model { Position, model_grade }
-import ./maker { Recipe, make }
+import ./maker { make }
 import ./model { all_answers, cells_drawn, puzzle_drawn }
 import ./samples { SideUpTo4, SideUpTo6, recipe_for }
 
