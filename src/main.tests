@@ -28,6 +28,10 @@ test "the README's example" with scenarios {
     """
   with_tool(() => {
     expect run_command("--width 7 --height 7 --seed 1") == CommandResult { stdout: expected }
+    expect run_command("--width 7 --height 7 --seed 1 --out sheets") == CommandResult {
+      stdout: expected,
+      stderr: "saved sheets/7x7-9-1-puzzle.svg\nsaved sheets/7x7-9-1-key.svg\n",
+    }
   })
 }
 
