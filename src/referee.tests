@@ -5,9 +5,10 @@ import ./levels { Level }
 import ./model { cells_drawn, land_drawn, puzzle_drawn }
 import ./samples { SideUpTo8 }
 import ./solver { solve }
+import ./steps { Reason }
 
 // Whether the reason settles the cell that's drawn as `?`.
-fn forces(reason: steps.Reason, drawing: Str) -> Bool {
+fn forces(reason: Reason, drawing: Str) -> Bool {
   known = Known {
     land: land_drawn(drawing),
     water: Set.of(cells_drawn(drawing, byte => byte == '#')),
@@ -52,8 +53,8 @@ test "a solve is refused if a step is missing, repeated, outside the grid or wro
 test "a lucky guess is refused, whatever reasons are given for it" {
   steps = [
     Step { cell: Cell { row: 1, column: 1 }, reason: :reach },
-    Step { cell: Cell { row: 0, column: 1 }, reason: each(steps.Reason.all) },
-    Step { cell: Cell { row: 1, column: 0 }, reason: each(steps.Reason.all) },
+    Step { cell: Cell { row: 0, column: 1 }, reason: each(Reason.all) },
+    Step { cell: Cell { row: 1, column: 0 }, reason: each(Reason.all) },
   ]
   expect verify(puzzle_drawn("2. .."), steps) is none
 }
@@ -75,11 +76,11 @@ test "the solver takes only forced steps, and misses none but an island's escape
 
   expect (verify(puzzle, attempt.steps) is not none) == attempt.unsettled.is_empty()
   for cell in attempt.unsettled {
-    for reason in [steps.Reason.separation, :reach, :water_escape, :pool] {
+    for reason in [Reason.separation, :reach, :water_escape, :pool] {
       expect not is_forced(puzzle, known, Step { cell, reason })
     }
 
-    for reason in steps.Reason.all.filter(each => each.is_hard and level is :hard) {
+    for reason in Reason.all.filter(each => each.is_hard and level is :hard) {
       expect not is_forced(puzzle, known, Step { cell, reason })
     }
   }

@@ -1,7 +1,7 @@
 import ./lake { Largest }
 import ./samples { SideUpTo4, recipe_for }
 import ./text { puzzle_text }
-import ./grid
+import ./grid { Grid }
 
 fn set_of(first: Recipe, count: Int) -> PuzzleSet {
   var set = PuzzleSet.new(first)
@@ -80,5 +80,5 @@ test "a set of a level that can't be had is given up" {
   expect set.next.seed == 501
 }
 
-expect [2, 4, 6, 10, 50].map(side => most_barren_seeds(grid.Grid { width: side, height: side }))
+expect [2, 4, 6, 10, 50].map(side => most_barren_seeds(Grid { width: side, height: side }))
   == [500, 390, 77, 10, 10]
