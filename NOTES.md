@@ -31,6 +31,7 @@
 - A long search prints nothing until it's done, not even a picked seed.
 
 ### Reasoning and the key
+- Reach is never the reason for a cell that's right beside a number's land.
 - For coast, a number lacks whatever isn't yet joined to it, and a way is the whole island.
 - "No answer" is said when a graded puzzle's numbers add up to more than the grid, or the settled
   cells already break a rule. One that's impossible in some deeper way is reported as unsettled.
