@@ -1,7 +1,7 @@
+import ./grid { Grid }
 import ./lake { Largest }
 import ./samples { SideUpTo4, recipe_for }
 import ./text { puzzle_text }
-import ./grid { Grid }
 
 fn set_of(first: Recipe, count: Int) -> PuzzleSet {
   var set = PuzzleSet.new(first)
